@@ -1,0 +1,65 @@
+// The desk, and what happens to the bodies on it as time passes. Its middle is at (0, 0).
+import ./body { Body, Motion }
+import ./contact
+import ./vector { Vector }
+
+pub const width = 640.0
+pub const depth = 420.0
+pub const tick_seconds = 1.0 / 120.0
+
+// Nothing moves further than this between two looks for contacts, so that even the fastest pencil
+// can't pass through another.
+const longest_stride = 2.0
+const quietest_knock = 40.0
+
+pub data Knock { point: Vector, speed: F64 }
+
+// Only the balance point matters, however much overhangs.
+pub fn holds(motion: Motion) -> Bool {
+  -width / 2.0 <= motion.center.x <= width / 2.0 and -depth / 2.0 <= motion.center.y <= depth / 2.0
+}
+
+pub fn is_sliding(motion: Motion) -> Bool { holds(motion) and not motion.is_still() }
+
+// Moves everything on by one tick. A body that has fallen stays just as it was when it went over.
+pub fn tick(edit bodies: List<Body>) -> List<Knock> {
+  claim bodies.size == old bodies.size
+  claim every i, body in old bodies { holds(body.motion) or identical(bodies[i], body) }
+
+  strides = (top_speed(bodies) * tick_seconds / longest_stride).ceil().to_int_clamped(1, 100)
+  var knocks = List<Knock>()
+  for _ in 0..strides {
+    for edit body in bodies {
+      if is_sliding(body.motion) { body.slide(tick_seconds / F64(strides)) }
+    }
+
+    for later in 0..bodies.size {
+      for earlier in 0..later {
+        if collide(edit bodies, earlier, later) is some(knock) { knocks.push(knock) }
+      }
+    }
+  }
+
+  knocks
+}
+
+fn top_speed(bodies: [Body]) -> F64 {
+  var fastest = 0.0
+  for body in bodies {
+    if not is_sliding(body.motion) { continue }
+    end_speed = body.motion.spin.abs() * body.shape.half_spine
+    fastest = max(fastest, body.motion.velocity.length() + end_speed)
+  }
+
+  fastest
+}
+
+fn collide(edit bodies: List<Body>, earlier: Int, later: Int) -> Knock? {
+  require 0 <= earlier < later < bodies.size
+
+  if bodies[earlier].motion.is_still() and bodies[later].motion.is_still() { return none }
+  if not (holds(bodies[earlier].motion) and holds(bodies[later].motion)) { return none }
+  touch = try contact.between(bodies[earlier], bodies[later])
+  speed = touch.resolve(edit bodies[..later][earlier], edit bodies[later])
+  if speed < quietest_knock { none } else { Knock { point: touch.point, speed } }
+}
