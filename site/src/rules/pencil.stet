@@ -1,0 +1,50 @@
+// The players' pencils.
+import ./body { Body, Motion, Shape }
+import ./desk
+import ./sharpening { Length }
+import ./vector { Vector }
+
+pub const radius = 5.5
+
+const grams_a_millimeter = 0.04
+
+pub table Side | title: Str {
+  red          | "Red"
+  blue         | "Blue"
+}
+
+pub fn Side.other(self) -> Side {
+  if self == :red { :blue } else { :red }
+}
+
+// A grade only tells a side's three pencils apart. They all slide alike.
+pub table Grade | stamp: Str {
+  soft          | "2B"
+  medium        | "HB"
+  hard          | "2H"
+}
+
+// A place along a pencil, from -100 at the eraser, through 0 at the balance point, to 100 at the
+// tip.
+pub type Spot = Int where -100 <= it <= 100
+
+pub data Pencil { side: Side, grade: Grade, length: Length = sharpening.new_length, motion: Motion }
+
+pub fn Pencil.name(self) -> Text { "{@side.title} {@grade.stamp}" }
+pub fn Pencil.is_on_desk(self) -> Bool { desk.holds(@motion) }
+pub fn Pencil.half_spine(self) -> F64 { F64(@length) / 2.0 - radius }
+
+pub fn Pencil.point_at(self, spot: Spot) -> Vector {
+  @motion.center + Vector.at_angle(@motion.angle) * (@half_spine() * F64(spot) / 100.0)
+}
+
+pub fn Pencil.spot_nearest(self, point: Vector) -> Spot {
+  along = (point - @motion.center).dot(Vector.at_angle(@motion.angle))
+  (100.0 * along / @half_spine()).round().to_int_clamped(-100, 100)
+}
+
+pub fn Pencil.body(self) -> Body {
+  inverse_mass = 1.0 / (F64(@length) * grams_a_millimeter)
+  shape = Shape { half_spine: @half_spine(), radius, inverse_mass, friction: 900.0, bounce: 0.55 }
+  Body { shape, motion: @motion }
+}
