@@ -48,3 +48,9 @@ pub fn Pencil.body(self) -> Body {
   shape = Shape { half_spine: @half_spine(), radius, inverse_mass, friction: 900.0, bounce: 0.55 }
   Body { shape, motion: @motion }
 }
+
+// The desk is 640 by 420. Neither a pencil's length nor its angle has any say in whether it falls.
+pub proof fn falls_by_its_balance_point(pencil: Pencil) {
+  spec center = pencil.motion.center
+  claim pencil.is_on_desk() == (-320.0 <= center.x <= 320.0 and -210.0 <= center.y <= 210.0)
+}
