@@ -19,6 +19,11 @@ pub fn holds(motion: Motion) -> Bool {
   -width / 2.0 <= motion.center.x <= width / 2.0 and -depth / 2.0 <= motion.center.y <= depth / 2.0
 }
 
+// How far a point on the desk is from the nearest edge.
+pub fn margin(point: Vector) -> F64 {
+  min(width / 2.0 - point.x.abs(), depth / 2.0 - point.y.abs())
+}
+
 pub fn is_sliding(motion: Motion) -> Bool { holds(motion) and not motion.is_still() }
 
 // Moves everything on by one tick. A body that has fallen stays just as it was when it went over.
