@@ -12,7 +12,7 @@ pub const pencil_count = 6
 // The bell ends a duel that nobody has won, so that two stubs can't dodge each other for ever.
 pub const flicks_before_bell = 24
 
-const finger_speed_per_strength = 21.0
+const finger_speed_per_strength = 22.0
 
 pub type PencilId = Int where 0 <= it < pencil_count
 

@@ -12,7 +12,7 @@ test "a hard flick shortens just its own pencil, and then the turn passes" {
   expect duel.flick(Flick { pencil: 1, spot: 0, heading: 0, strength: 60 })
   expect duel.turn == :red and not duel.flick(nudge(0))
   duel.settle()
-  expect duel.pencils.map(pencil => Int(pencil.length)) == [150, 141, 150, 150, 150, 150]
+  expect duel.pencils.map(pencil => Int(pencil.length)) == [150, 138, 150, 150, 150, 150]
   expect duel.turn == :blue and duel.flicks_left == 23
 }
 

@@ -36,8 +36,8 @@ pub fn Layout.clutter(self) -> List<Thing> {
       + pair(:glue_stick, lying(-30.0, -130.0, degrees: -65.0))
       + pair(:eraser, lying(-90.0, 135.0, degrees: 110.0))
       + pair(:bottle_cap, lying(-85.0, -35.0))
-    :lunch => centerpiece(:pencil_case, degrees: 70.0)
-      + pair(:apple, lying(-70.0, 135.0))
+    :lunch => centerpiece(:pencil_case, degrees: 25.0)
+      + pair(:apple, lying(-60.0, 168.0))
       + pair(:bottle_cap, lying(-85.0, -140.0))
   }
 }

@@ -45,7 +45,7 @@ pub fn Pencil.spot_nearest(self, point: Vector) -> Spot {
 
 pub fn Pencil.body(self) -> Body {
   inverse_mass = 1.0 / (F64(@length) * grams_a_millimeter)
-  shape = Shape { half_spine: @half_spine(), radius, inverse_mass, friction: 900.0, bounce: 0.55 }
+  shape = Shape { half_spine: @half_spine(), radius, inverse_mass, friction: 900.0, bounce: 0.6 }
   Body { shape, motion: @motion }
 }
 

@@ -5,7 +5,7 @@ pub const stub_length = 30
 pub const free_strength = 30
 pub const full_strength = 100
 
-const full_cost = 30
+const full_cost = 40
 
 pub type Length = Int where stub_length <= it <= new_length
 pub type Strength = Int where 1 <= it <= full_strength
