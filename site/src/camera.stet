@@ -1,0 +1,20 @@
+// How the desk is fitted to the screen. On a tall screen it's turned upright, with Red at the
+// bottom.
+import ./rules/vector { Vector }
+
+pub table Camera | width: F64 | height: F64 | degrees: Int {
+  wide           | 760.0      | 540.0       | 0
+  upright        | 510.0      | 740.0       | -90
+}
+
+pub fn Camera.view_box(self) -> Text { "{-@width / 2.0} {-@height / 2.0} {@width} {@height}" }
+
+// The point on the desk that's under the pointer, for an event on the whole picture.
+pub fn Camera.point_under(self, event: PointerEvent) -> Vector {
+  seen = Vector {
+    x: (event.x / event.width - 0.5) * @width,
+    y: (event.y / event.height - 0.5) * @height,
+  }
+
+  if self == :upright { seen.quarter_turned() } else { seen }
+}
