@@ -60,6 +60,36 @@ h1 small {
   font-weight: normal;
 }
 
+h2 {
+  display: flex;
+  align-items: baseline;
+  justify-content: space-between;
+  margin: 0 0 0.2rem;
+  font-size: 1.15rem;
+}
+
+h2 small { font: bold 0.85rem var(--font-sans) }
+
+/* A leaf from a squared exercise book, with its red margin. */
+.paper {
+  padding: 1.1rem 1rem 1.1rem 2rem;
+  border-radius: 0.2rem 0.7rem 0.7rem 0.2rem;
+  background:
+    linear-gradient(#e8a9a2, #e8a9a2) 1.25rem 0 / 1.5px 100% no-repeat,
+    linear-gradient(rgb(90 140 190 / 0.1) 1px, transparent 0) 0 0 / 1.25rem 1.25rem,
+    linear-gradient(90deg, rgb(90 140 190 / 0.1) 1px, transparent 0) 0 0 / 1.25rem 1.25rem
+    var(--paper);
+  box-shadow: 0.3rem 0.6rem 1.5rem rgb(0 0 0 / 0.4);
+  color: var(--ink);
+}
+
+.when-new {
+  fill: none;
+  stroke: var(--faint-ink);
+  stroke-width: 0.5;
+  stroke-dasharray: 2 1.5;
+}
+
 @media (orientation: portrait) {
   main {
     grid-template: "masthead" "news" "stage" min(145vw, 100svh - 9rem) "notebook" / minmax(0, 1fr);

@@ -1,3 +1,5 @@
+import ./news { News }
+import ./notebook { Notebook }
 import ./stage { Stage }
 
 view Page() {
@@ -5,6 +7,8 @@ view Page() {
     <header class="masthead">
       <h1><small>"The Shrinking"</small>" Pencil Duel"</h1>
     </header>
+    <News/>
     <Stage/>
+    <Notebook/>
   </main>
 }

@@ -1,6 +1,26 @@
 // What the page tests share.
-import test_tabs { BrowserTab, css }
+import test_tabs { BrowserTab, becomes_true, css, open_tab }
 
 pub fn placement_of(tab: BrowserTab, name: Str) -> Text {
   tab.attribute(css("[data-piece='{name}'] > g"), "transform") else panic("it isn't drawn")
+}
+
+pub fn two_friends() -> BrowserTab { open_tab("/") }
+
+pub fn lengths(tab: BrowserTab) -> Text { tab.texts(css(".member .length")).join(", ") }
+pub fn news(tab: BrowserTab) -> List<Text> { tab.texts(css(".news > *")) }
+pub fn readings(tab: BrowserTab) -> List<Text> { tab.texts(css(".reading")) }
+
+pub fn wait_for_rest(tab: BrowserTab) {
+  expect news(tab)[0].ends_with("flicks…")
+  expect becomes_true(5s, () => not news(tab)[0].ends_with("flicks…"))
+}
+
+// Plays a whole turn with the sliders.
+pub fn flick(tab: BrowserTab, name: Str, strength: Int, swerve: Int = 0) {
+  tab.click(name)
+  tab.type("Aim", "{swerve}")
+  tab.type("Strength", "{strength}")
+  tab.click("Flick")
+  wait_for_rest(tab)
 }

@@ -1,0 +1,38 @@
+/* The instructions and the sliders are the same height, so that nothing jumps as a drag begins. */
+.controls { min-height: 11.5rem }
+
+form {
+  display: grid;
+  gap: 0.4rem;
+}
+
+label {
+  display: grid;
+  grid-template-columns: 3.7rem minmax(0, 1fr) 6.2rem;
+  align-items: center;
+  gap: 0.3rem;
+}
+
+input {
+  width: 100%;
+  height: 1.6rem;
+}
+
+.reading {
+  color: var(--faint-ink);
+  font-size: 0.8rem;
+  font-weight: normal;
+  text-align: end;
+  white-space: nowrap;
+}
+
+button {
+  width: 100%;
+  font-size: 1rem;
+  font-weight: bold;
+}
+
+#price {
+  color: #f3cd83;
+  font-weight: normal;
+}

@@ -1,0 +1,64 @@
+import test_tabs { css }
+import ./helpers { flick, lengths, news, placement_of, readings, two_friends, wait_for_rest }
+
+with test_tabs
+
+test "the price that's quoted is the price that's paid" {
+  tab = two_friends()
+  tab.click("Red HB")
+  expect readings(tab) == ["the middle", "at Blue HB", "30 of 100"]
+  expect tab.texts(css("#bill, #price")) == ["150 → 150 mm", "free"]
+  tab.type("Strength", "40")
+  expect tab.texts(css("#bill, #price")) == ["150 → 146 mm", "−4 mm"]
+  tab.click("Flick")
+  wait_for_rest(tab)
+  expect lengths(tab) == "150 mm, 146 mm, 150 mm, 150 mm, 150 mm, 150 mm"
+  expect tab.texts(css(".total")) == ["446 mm", "450 mm"]
+  expect news(tab) == ["Blue to flick", "Red HB paid 4 mm."]
+  expect tab.is_visible("23 flicks until the bell") and tab.count(css(".bell .spent")) == 1
+
+  // The tip is drawn half of 146 mm from the balance point.
+  expect tab.count(css("[data-piece='Red HB'] .pencil-art > [transform='translate(73)']")) == 1
+}
+
+test "only the side to play can pick a pencil, and nobody can while one is sliding" {
+  tab = two_friends()
+  expect tab.is_enabled("Red 2B") and tab.is_disabled("Blue 2B")
+  tab.click("Red 2B")
+  tab.click("Flick")
+  expect tab.is_disabled("Red 2B") and tab.is_disabled("Blue 2B") and not tab.is_visible("Flick")
+  wait_for_rest(tab)
+  expect tab.is_disabled("Red 2B") and tab.is_enabled("Blue 2B")
+}
+
+test "a pencil that goes over the edge is out, and its length no longer counts" {
+  tab = two_friends()
+  flick(tab, "Red HB", 60, swerve: -180)
+  expect news(tab) == ["Blue to flick", "Red HB paid 12 mm. Red HB fell off!"]
+  expect tab.attribute(css(".fallen"), "data-piece") == "Red HB"
+  flick(tab, "Blue HB", 5)
+  expect news(tab) == ["Red to flick", "That flick was free."]
+  expect lengths(tab) == "150 mm, fell, 150 mm, 150 mm, 150 mm, 150 mm"
+  expect tab.texts(css(".total")) == ["300 mm", "450 mm"] and tab.is_disabled("Red HB")
+}
+
+test "turns can be played from the keyboard" {
+  tab = two_friends()
+  tab.press_in("Red 2B", "enter")
+  expect tab.is_focused("Aim")
+  tab.press("left")
+  tab.press_in("Strike", "right")
+  expect readings(tab) == ["1% to tip", "1° left of HB", "30 of 100"]
+  tab.press("enter")
+  wait_for_rest(tab)
+  tab.press("tab")
+  expect tab.is_focused("Blue 2B")
+}
+
+test "a flick ends in the same place at any frame rate" {
+  (smooth, jerky) = (two_friends(), two_friends())
+  jerky.set_frame_rate(13)
+  flick(smooth, "Red 2B", 55, swerve: -15)
+  flick(jerky, "Red 2B", 55, swerve: -15)
+  expect placement_of(smooth, "Red 2B") == placement_of(jerky, "Red 2B")
+}

@@ -1,0 +1,24 @@
+// The lines above the desk, which say whose turn it is and what has just happened.
+import ./play
+import ./words
+
+fn headline() -> Text {
+  if play.duel.is_over() { return "Pencils down!" }
+  if play.duel.is_moving {
+    "{play.duel.turn.title} flicks…"
+  } else {
+    "{play.duel.turn.title} to flick"
+  }
+}
+
+fn detail() -> Text {
+  if play.earlier_pencils.is_empty() { return "Knock the other side’s pencils off the desk." }
+  words.report(play.earlier_pencils, play.duel.pencils)
+}
+
+pub view News() {
+  <div class="news {play.duel.turn.name}" class.over={play.duel.is_over()} role="status">
+    <strong>{headline()}</strong>
+    <p>{detail()}</p>
+  </div>
+}

@@ -1,0 +1,39 @@
+// Turning what a player does into a flick.
+import ./duel { Duel, Flick, Heading, PencilId, heading_of }
+import ./pencil { Pencil, Spot }
+import ./sharpening { free_strength, strength_limit }
+
+// Degrees clockwise from the line to the nearest rival. Unlike a heading, this means the same to
+// both players, however the desk is turned on the screen.
+pub type Swerve = Int where -180 <= it < 180
+
+pub fn nearest_rival(duel: Duel, id: PencilId) -> Pencil? {
+  own = duel.pencils[id]
+  rivals = duel.pencils.filter(other => other.side != own.side and other.is_on_desk())
+  rivals.min_by(rival => (rival.motion.center - own.motion.center).length())
+}
+
+fn bearing(duel: Duel, id: PencilId) -> Heading {
+  rival = nearest_rival(duel, id) else return 0
+  heading_of(rival.motion.center - duel.pencils[id].motion.center)
+}
+
+pub fn swerve(duel: Duel, flick: Flick) -> Swerve {
+  (flick.heading - bearing(duel, flick.pencil) + 180).floor_mod(360) - 180
+}
+
+pub fn with_swerve(duel: Duel, flick: Flick, degrees: Int) -> Flick {
+  Flick { ..flick, heading: (bearing(duel, flick.pencil) + degrees).floor_mod(360) }
+}
+
+// However hard the player tries, the result is a flick that the pencil can pay for.
+pub fn with_strength(duel: Duel, flick: Flick, strength: Int) -> Flick {
+  claim if duel.can_flick(flick.pencil) { duel.allows(result) }
+
+  Flick { ..flick, strength: strength.clamp(1, strength_limit(duel.pencils[flick.pencil].length)) }
+}
+
+// Where the sliders start: the hardest free flick, straight at the nearest rival.
+pub fn suggestion(duel: Duel, id: PencilId, spot: Spot) -> Flick {
+  Flick { pencil: id, spot, heading: bearing(duel, id), strength: free_strength }
+}
