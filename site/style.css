@@ -65,10 +65,12 @@ h2 {
   align-items: baseline;
   justify-content: space-between;
   margin: 0 0 0.2rem;
-  font-size: 1.15rem;
+  font: bold 1.2rem var(--font-heading);
 }
 
 h2 small { font: bold 0.85rem var(--font-sans) }
+
+p { margin: 0 }
 
 /* A leaf from a squared exercise book, with its red margin. */
 .paper {

@@ -2,11 +2,22 @@
 import ./play
 import ./rules/aim
 import ./rules/duel { Flick, PencilId }
+import ./rules/vector { Vector }
+
+type Grip { pointer: Int, start: Vector, is_pulled: Bool = false }
 
 pub var draft: Flick? = none
+var grip: Grip? = none
+
+pub live is_gripping = @grip is not none
+
+// This is true while letting go would flick nothing.
+pub live is_slack = @grip?.is_pulled == false
 
 pub fn pick(id: PencilId) {
-  if play.can_pick(id) { @draft = aim.suggestion(play.duel, id, 0) }
+  if not play.can_pick(id) { return }
+  @draft = aim.suggestion(play.duel, id, 0)
+  @grip = none
 }
 
 pub fn set_spot(spot: Int) {
@@ -21,10 +32,48 @@ pub fn set_strength(strength: Int) {
   if @draft is some(flick) { @draft = aim.with_strength(play.duel, flick, strength) }
 }
 
-pub fn cancel() { @draft = none }
+pub fn cancel() {
+  @draft = none
+  @grip = none
+}
 
 pub fn shoot() {
   flick = @draft else return
   cancel()
   play.flick_by_hand(flick)
+}
+
+pub fn grab(pointer: Int, point: Vector, reach: F64) {
+  if @is_gripping { return }
+  cancel()
+  id = aim.pencil_near(play.duel, point, reach) else return
+  if not play.can_pick(id) { return }
+  @draft = aim.suggestion(play.duel, id, play.duel.pencils[id].spot_nearest(point))
+  @grip = Grip { pointer, start: point }
+}
+
+pub fn pull(pointer: Int, point: Vector) {
+  (some(held), some(flick)) = (@grip, @draft) else return
+  if held.pointer != pointer { return }
+  pulled = aim.pulled(play.duel, flick, point - held.start)
+  @draft = pulled else aim.suggestion(play.duel, flick.pencil, flick.spot)
+  @grip = Grip { ..held, is_pulled: pulled is not none }
+}
+
+// A pencil that's let go without a pull stays picked, for the sliders.
+pub fn let_go(pointer: Int) {
+  if @grip?.pointer != pointer { return }
+  if @is_slack { @grip = none } else { shoot() }
+}
+
+pub fn interrupt() {
+  if @is_gripping { cancel() }
+}
+
+// After these, the release may never be heard, or the desk may have moved under the pointer.
+task drop_when_disturbed {
+  loop {
+    await Window.wait_for(["blur", "resize"])
+    interrupt()
+  }
 }

@@ -1,12 +1,21 @@
 /* The instructions and the sliders are the same height, so that nothing jumps as a drag begins. */
 .controls { min-height: 11.5rem }
 
+ol {
+  display: grid;
+  gap: 0.2rem;
+  margin: 0.4rem 0;
+  padding-left: 1.2rem;
+}
+
+.aside { color: var(--faint-ink) }
+
 form {
   display: grid;
   gap: 0.4rem;
 }
 
-label {
+.slider {
   display: grid;
   grid-template-columns: 3.7rem minmax(0, 1fr) 6.2rem;
   align-items: center;

@@ -12,7 +12,12 @@ pub view Controls() {
       <Sliders key={flick.pencil} flick={flick}/>
     } else {
       <h2>"How to flick"</h2>
-      <p>"Pick one of your pencils to aim it with sliders."</p>
+      <ol>
+        <li><b>"Press"</b>" one of your pencils. The nearer its end, the more it will spin."</li>
+        <li><b>"Pull back"</b>" to aim. A long pull costs length, and that never grows back."</li>
+        <li><b>"Let go."</b></li>
+      </ol>
+      <p class="aside">"Or pick a pencil below, and use sliders."</p>
     }
   </section>
 }
@@ -58,7 +63,7 @@ view Sliders(flick: Flick) {
 }
 
 view Slider(label: Str, amount: Int, reading: Str, on.slide: Int, ...input) {
-  <label>
+  <div class="slider">
     <span>{label}</span>
     <input
       type="range"
@@ -69,5 +74,5 @@ view Slider(label: Str, amount: Int, reading: Str, on.slide: Int, ...input) {
       ...
     />
     <span class="reading">{reading}</span>
-  </label>
+  </div>
 }

@@ -49,7 +49,7 @@ view Member(id: PencilId) {
   >
     <b>{@pencil.grade.stamp}</b>
     <svg viewBox="-76 -6.5 152 13" aria-hidden="true">
-      <path class="when-new" d={outline(new_length)}/>
+      if @pencil.length < new_length { <path class="when-new" d={outline(new_length)}/> }
       <g transform="translate({F64(@pencil.length - new_length) / 2.0})">
         <PencilArt pencil={@pencil}/>
       </g>

@@ -1,3 +1,5 @@
+[data-piece] { pointer-events: none }
+
 .shadow { fill: rgb(50 24 0 / 0.28) }
 
 .fallen {

@@ -9,5 +9,8 @@
 svg {
   width: min(100cqw, 100cqh * var(--aspect));
   overflow: visible;
+  touch-action: none;
   user-select: none;
 }
+
+.gripping { cursor: grabbing }

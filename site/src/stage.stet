@@ -1,10 +1,16 @@
 // The picture of the desk.
+import ./aiming
 import ./art/desktop { Desktop }
 import ./camera { Camera }
+import ./guide { Guide, Halos }
 import ./pieces { Pieces }
 import ./play
 
-pub var camera = fitting_camera()
+// How far from a pencil a press may land, in millimeters.
+const mouse_reach = 16.0
+const finger_reach = 32.0
+
+var camera = fitting_camera()
 
 // style.css changes the page's layout by the same query.
 fn fitting_camera() -> Camera {
@@ -18,6 +24,12 @@ task follow_window {
   }
 }
 
+fn press(event: PointerEvent) {
+  if event.button != 0 { return }
+  reach = if event.touch { finger_reach } else { mouse_reach }
+  aiming.grab(event.id, @camera.point_under(event), reach)
+}
+
 pub view Stage() {
   <div class="stage">
     <svg
@@ -25,10 +37,18 @@ pub view Stage() {
       style.--aspect="{@camera.width / @camera.height}"
       role="img"
       aria-label="The desk"
+      class.gripping={aiming.is_gripping}
+      on.pointerdown={press(event)}
+      on.pointermove={aiming.pull(event.id, @camera.point_under(event))}
+      on.pointerup={aiming.let_go(event.id)}
+      on.pointercancel={aiming.interrupt()}
+      on.contextmenu={if aiming.is_gripping { event.prevent_default() }}
     >
       <g transform="rotate({@camera.degrees})">
         <Desktop/>
+        <Halos/>
         <Pieces duel={play.duel}/>
+        if aiming.draft is some(flick) { <Guide flick={flick} camera={@camera}/> }
       </g>
     </svg>
   </div>

@@ -1,7 +1,12 @@
 // Turning what a player does into a flick.
-import ./duel { Duel, Flick, Heading, PencilId, heading_of }
+import ./duel { Duel, Flick, Heading, PencilId, heading_of, pencil_count }
 import ./pencil { Pencil, Spot }
-import ./sharpening { free_strength, strength_limit }
+import ./sharpening { free_strength, full_strength, strength_limit }
+import ./vector { Vector }
+
+// A pull counts from this far out, so that a tap, or a pull that's taken back, flicks nothing. Each
+// millimeter beyond it adds one to the strength.
+pub const slack = 12.0
 
 // Degrees clockwise from the line to the nearest rival. Unlike a heading, this means the same to
 // both players, however the desk is turned on the screen.
@@ -36,4 +41,23 @@ pub fn with_strength(duel: Duel, flick: Flick, strength: Int) -> Flick {
 // Where the sliders start: the hardest free flick, straight at the nearest rival.
 pub fn suggestion(duel: Duel, id: PencilId, spot: Spot) -> Flick {
   Flick { pencil: id, spot, heading: bearing(duel, id), strength: free_strength }
+}
+
+// The pencil that a press at `point` takes hold of, if one that can be flicked is within `reach`.
+pub fn pencil_near(duel: Duel, point: Vector, reach: F64) -> PencilId? {
+  var nearest: PencilId? = none, least = reach
+  for id in 0..pencil_count {
+    pencil = duel.pencils[id]
+    distance = (pencil.point_at(pencil.spot_nearest(point)) - point).length()
+    if duel.can_flick(id) and distance <= least { (nearest, least) = (id, distance) }
+  }
+
+  nearest
+}
+
+// A pencil goes the opposite way to the pull, as from a catapult.
+pub fn pulled(duel: Duel, flick: Flick, pull: Vector) -> Flick? {
+  if pull.length() <= slack { return none }
+  strength = (pull.length() - slack).round().to_int_clamped(1, full_strength)
+  with_strength(duel, Flick { ..flick, heading: heading_of(-pull) }, strength)
 }

@@ -55,11 +55,11 @@ pub fn Body.strike(edit self, point: Vector, direction: Vector, finger_speed: F6
 
 // Friction wears down the slide and the spin in step, so they end together, as a real pencil's do.
 pub fn Body.slide(edit self, seconds: F64) {
-  @motion.center += @motion.velocity * seconds
-  @motion.angle += @motion.spin * seconds
-
   (pace, loss) = (@pace(), @shape.friction * seconds)
   kept = if pace > loss { 1.0 - loss / pace } else { 0.0 }
+  average = (1.0 + kept) / 2.0
+  @motion.center += @motion.velocity * (average * seconds)
+  @motion.angle += @motion.spin * average * seconds
   @motion.velocity *= kept
   @motion.spin *= kept
 }

@@ -1,0 +1,89 @@
+import test_tabs { BrowserTab, css, role }
+import ./helpers { flick, lengths, placement_of, readings, two_friends, wait_for_rest }
+
+with test_tabs
+
+fn desk() -> Text { role(:img, "The desk") }
+
+// Red's HB lies across the desk with its middle at (-180, 0). This pulls it 52 mm to the left.
+fn mid_pull() -> BrowserTab {
+  tab = two_friends()
+  tab.point_at(desk(), -180.0, 0.0)
+  tab.pointer_down()
+  tab.point_at(desk(), -232.0, 0.0)
+  tab
+}
+
+fn is_unplayed(tab: BrowserTab) -> Bool { tab.is_visible("24 flicks until the bell") }
+
+test "pulling back and letting go flicks the other way, at the price on the tag" {
+  tab = mid_pull()
+  expect tab.texts(css(".tag")) == ["−4 mm"]
+  expect tab.attribute(css(".arrow"), "transform") == "rotate(0)"
+  tab.pointer_up()
+  wait_for_rest(tab)
+  expect lengths(tab).starts_with("150 mm, 146 mm") and not is_unplayed(tab)
+
+  // A 9 g finger at 880 mm/s sends 5.84 g off at 534 mm/s, which would slide 158.2 mm. It meets the
+  // ink pot after 147.5, at x = -32.5, and bounces back by 0.725 squared of the rest, or 5.6 mm.
+  // The contact may be noticed a tick late, which is worth 0.6 mm of that.
+  (x, _) = placement_of(tab, "Red HB").replace("translate(", "").cut(' ')
+  expect -38.2 <= (x.to_float() else panic("x isn't a number")) <= -37.5
+}
+
+test "the press chooses where the pencil is struck, and a click only picks it" {
+  tab = two_friends()
+  tab.point_at(desk(), -176.0, -74.0)
+  tab.pointer_down()
+  tab.pointer_up()
+  expect readings(tab)[0] == "100% to tip" and is_unplayed(tab)
+  expect tab.attribute(css(".guide"), "transform") == "translate(-180.0 -69.5)"
+}
+
+test "a pull that's taken back flicks nothing" {
+  tab = mid_pull()
+  tab.point_at(desk(), -184.0, 2.0)
+  expect tab.count(css(".arrow")) == 0
+  tab.pointer_up()
+  expect is_unplayed(tab)
+}
+
+test "Escape calls off a pull" {
+  tab = mid_pull()
+  tab.press("escape")
+  tab.point_at(desk(), -250.0, 0.0)
+  tab.pointer_up()
+  expect is_unplayed(tab)
+}
+
+test "a rival's pencil can't be pulled" {
+  tab = two_friends()
+  tab.point_at(desk(), 180.0, 0.0)
+  tab.pointer_down()
+  tab.point_at(desk(), 100.0, 0.0)
+  tab.pointer_up()
+  expect is_unplayed(tab)
+}
+
+test "a second finger doesn't disturb a pull, and an interrupted touch flicks nothing" {
+  tab = two_friends()
+  tab.finger_down(desk(), -180.0, 0.0)
+  tab.finger_move(desk(), -232.0, 0.0)
+  tab.finger_down(desk(), -205.0, 120.0, finger: 2)
+  tab.finger_move(desk(), -300.0, 120.0, finger: 2)
+  tab.finger_up(finger: 2)
+  expect tab.texts(css(".tag")) == ["−4 mm"]
+  tab.cancel_touch()
+  expect is_unplayed(tab) and tab.count(css(".tag")) == 0
+}
+
+test "on a phone the desk is upright, and Red pulls down to flick at Blue" {
+  tab = two_friends()
+  tab.resize(390, 800)
+  expect not tab.overflows_horizontally(css("html"))
+  tab.finger_down(desk(), 0.0, 180.0)
+  tab.finger_move(desk(), 0.0, 360.0)
+  expect readings(tab) == ["the middle", "at Blue HB", "100 of 100"]
+  tab.finger_up()
+  expect lengths(tab).starts_with("150 mm, 110 mm")
+}

@@ -1,0 +1,52 @@
+.halo {
+  stroke: #fffbe0;
+  stroke-width: 26;
+  stroke-linecap: round;
+  opacity: 0.5;
+  cursor: grab;
+  animation: glow 1.1s ease-in-out infinite alternate;
+}
+
+@keyframes glow {
+  to { opacity: 0.25 }
+}
+
+.guide {
+  --price: #20714a;
+  pointer-events: none;
+}
+
+.costly { --price: #a8430b }
+
+.range {
+  fill: rgb(255 255 255 / 0.12);
+  stroke: rgb(255 255 255 / 0.7);
+  stroke-width: 0.8;
+}
+
+.band {
+  fill: none;
+  stroke: var(--price);
+  stroke-width: 2;
+  stroke-linejoin: round;
+}
+
+.finger, .tag rect {
+  fill: var(--price);
+  stroke: white;
+  stroke-width: 1.2;
+}
+
+.spot, .head {
+  fill: white;
+  stroke: var(--ink);
+  stroke-width: 1.2;
+  stroke-linejoin: round;
+}
+
+.tag text {
+  fill: white;
+  font-size: 12.5px;
+  font-weight: bold;
+  text-anchor: middle;
+}

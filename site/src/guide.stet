@@ -1,0 +1,71 @@
+// What's drawn on the desk to help with aiming.
+import ./aiming
+import ./camera { Camera }
+import ./pieces { placement }
+import ./play
+import ./rules/aim { slack }
+import ./rules/duel { Flick, pencil_count }
+import ./rules/sharpening { cost, free_strength, strength_limit }
+import ./words
+
+// A glow under each pencil that can be picked.
+pub view Halos() {
+  for id in 0..pencil_count {
+    if not play.can_pick(id) or (aiming.draft?.pencil else id) != id { continue }
+    pencil = play.duel.pencils[id]
+    <path
+      class="halo"
+      transform={placement(pencil.motion)}
+      d="M{-pencil.half_spine()} 0H{pencil.half_spine()}"
+    />
+  }
+}
+
+pub view Guide(flick: Flick, camera: Camera) {
+  live pencil = play.duel.pencils[flick.pencil]
+  live point = @pencil.point_at(flick.spot)
+
+  <g
+    class="guide"
+    class.costly={cost(flick.strength) > 0}
+    transform="translate({@point.x.to_fixed(1)} {@point.y.to_fixed(1)})"
+  >
+    if aiming.is_gripping {
+      <circle class="range" r={slack + F64(free_strength)}/>
+      <circle class="range limit" r={slack + F64(strength_limit(@pencil.length))}/>
+    }
+    if not aiming.is_slack {
+      <Arrow flick={flick}/>
+      <PriceTag flick={flick} camera={camera}/>
+    }
+    <circle class="spot" r="4"/>
+  </g>
+}
+
+view Arrow(flick: Flick) {
+  live pull = slack + F64(flick.strength)
+
+  <g class="arrow" transform="rotate({flick.heading})">
+    <path class="band" d="M0-4L{-@pull} 0L0 4"/>
+    <circle class="finger" cx={-@pull} r="6"/>
+    <path class="head" d="M10-2h20v-5l14 7-14 7v-5h-20z"/>
+  </g>
+}
+
+// The tag stays upright, and sits beside the line of the flick, on the side that's nearer the
+// middle of the desk. There it's clear of the finger, the target and the edge of the screen.
+view PriceTag(flick: Flick, camera: Camera) {
+  live across = flick.direction().quarter_turned()
+  live offset = @across
+      * (if @across.dot(play.duel.pencils[flick.pencil].motion.center) > 0.0 {
+        -42.0
+      } else {
+        42.0
+      })
+    - flick.direction() * 30.0
+
+  <g class="tag" transform="translate({@offset.x} {@offset.y}) rotate({-camera.degrees})">
+    <rect x="-29" y="-10" width="58" height="20" rx="10"/>
+    <text y="4.5">{words.price(flick.strength)}</text>
+  </g>
+}
