@@ -62,3 +62,17 @@ test "a flick ends in the same place at any frame rate" {
   flick(jerky, "Red 2B", 55, swerve: -15)
   expect placement_of(smooth, "Red 2B") == placement_of(jerky, "Red 2B")
 }
+
+test "the outline on the desk shows where a gentle flick will stop, and warns of a fall" {
+  tab = two_friends()
+  tab.click("Red 2B")
+  tab.type("Aim", "-110")
+  tab.type("Strength", "50")
+  expect tab.count(css(".ending.falls")) == 1
+  tab.click("Red HB")
+  tab.type("Strike", "20")
+  promised = tab.attribute(css(".ending.rests"), "transform")
+  tab.click("Flick")
+  wait_for_rest(tab)
+  expect promised == placement_of(tab, "Red HB")
+}

@@ -50,3 +50,23 @@
   font-weight: bold;
   text-anchor: middle;
 }
+
+.mark, .ending {
+  fill: rgb(255 255 255 / 0.16);
+  stroke: rgb(35 42 77 / 0.3);
+  stroke-width: 0.6;
+  pointer-events: none;
+}
+
+.ending:not(.slides_on) {
+  fill: rgb(255 255 255 / 0.65);
+  stroke: var(--ink);
+  stroke-width: 1;
+}
+
+.ending.falls {
+  fill: #2a0c08;
+  stroke: #ff8a70;
+  stroke-width: 1.6;
+  stroke-dasharray: 4 2;
+}

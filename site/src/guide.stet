@@ -1,10 +1,12 @@
 // What's drawn on the desk to help with aiming.
 import ./aiming
+import ./art/pencil_art { outline }
 import ./camera { Camera }
 import ./pieces { placement }
 import ./play
 import ./rules/aim { slack }
 import ./rules/duel { Flick, pencil_count }
+import ./rules/forecast as forecasts { forecast }
 import ./rules/sharpening { cost, free_strength, strength_limit }
 import ./words
 
@@ -17,6 +19,23 @@ pub view Halos() {
       class="halo"
       transform={placement(pencil.motion)}
       d="M{-pencil.half_spine()} 0H{pencil.half_spine()}"
+    />
+  }
+}
+
+// Outlines of the pencil, at the length that it will have, along the start of its way.
+pub view Ghosts(flick: Flick) {
+  live expected = if aiming.is_slack { none } else { forecast(play.duel, flick) }
+
+  if @expected is some(expected) {
+    shape = outline(expected.last.length)
+    for i, mark in expected.marks key i {
+      <path class="mark" transform={placement(mark)} d={shape}/>
+    }
+    <path
+      class="ending {expected.ending.name}"
+      transform={placement(expected.last.motion)}
+      d={shape}
     />
   }
 }

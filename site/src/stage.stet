@@ -2,7 +2,7 @@
 import ./aiming
 import ./art/desktop { Desktop }
 import ./camera { Camera }
-import ./guide { Guide, Halos }
+import ./guide { Ghosts, Guide, Halos }
 import ./pieces { Pieces }
 import ./play
 
@@ -47,6 +47,7 @@ pub view Stage() {
       <g transform="rotate({@camera.degrees})">
         <Desktop/>
         <Halos/>
+        if aiming.draft is some(flick) { <Ghosts flick={flick}/> }
         <Pieces duel={play.duel}/>
         if aiming.draft is some(flick) { <Guide flick={flick} camera={@camera}/> }
       </g>
