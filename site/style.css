@@ -44,6 +44,15 @@ main {
   gap: 0.25rem;
 }
 
+.masthead button {
+  border-color: rgb(255 255 255 / 0.3);
+  background: rgb(0 0 0 / 0.15);
+  color: var(--chalk);
+}
+
+.masthead button:hover { background: rgb(255 255 255 / 0.15) }
+.masthead button:focus-visible { outline-color: var(--chalk) }
+
 h1 {
   margin: 0 auto 0 0;
   color: var(--chalk);
@@ -84,6 +93,14 @@ p { margin: 0 }
   box-shadow: 0.3rem 0.6rem 1.5rem rgb(0 0 0 / 0.4);
   color: var(--ink);
 }
+
+dialog.paper {
+  width: min(40rem, 100vw - 1.5rem);
+  max-width: none;
+  padding: 1.4rem 1.4rem 1.4rem 2.2rem;
+}
+
+dialog h2 { font-size: 1.7rem }
 
 .when-new {
   fill: none;

@@ -1,15 +1,20 @@
 import ./aiming
+import ./new_duel { NewDuel }
 import ./news { News }
 import ./notebook { Notebook }
 import ./stage { Stage }
 
 view Page() {
+  var is_setting_up = false
+
   <main class="light" on.keydown.escape={aiming.cancel()}>
     <header class="masthead">
       <h1><small>"The Shrinking"</small>" Pencil Duel"</h1>
+      <button on.click={@is_setting_up = true}>"New duel"</button>
     </header>
     <News/>
     <Stage/>
     <Notebook/>
+    if @is_setting_up { <NewDuel on.close={@is_setting_up = false}/> }
   </main>
 }

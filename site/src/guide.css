@@ -70,3 +70,14 @@
   stroke-width: 1.6;
   stroke-dasharray: 4 2;
 }
+
+.trial {
+  stroke: rgb(28 60 130 / 0.45);
+  stroke-linecap: round;
+  stroke-dasharray: 1;
+  animation: sketch 0.3s ease-out;
+}
+
+@keyframes sketch {
+  from { stroke-dashoffset: 1 }
+}

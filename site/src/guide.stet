@@ -23,6 +23,15 @@ pub view Halos() {
   }
 }
 
+// A pencil stroke for each flick that the computer is weighing up.
+pub view Trials() {
+  for i, trial in play.trials key i {
+    from = play.duel.pencils[trial.flick.pencil].point_at(trial.flick.spot)
+    stroke = trial.flick.direction() * (2.0 * F64(trial.flick.strength))
+    <path class="trial" d="M{from.x} {from.y}l{stroke.x} {stroke.y}" pathLength="1"/>
+  }
+}
+
 // Outlines of the pencil, at the length that it will have, along the start of its way.
 pub view Ghosts(flick: Flick) {
   live expected = if aiming.is_slack { none } else { forecast(play.duel, flick) }

@@ -5,7 +5,18 @@ pub fn placement_of(tab: BrowserTab, name: Str) -> Text {
   tab.attribute(css("[data-piece='{name}'] > g"), "transform") else panic("it isn't drawn")
 }
 
-pub fn two_friends() -> BrowserTab { open_tab("/") }
+pub fn start_duel(tab: BrowserTab, opponent: Str, desk: Str = "Maths") {
+  tab.click("New duel")
+  tab.click(opponent)
+  tab.click(desk)
+  tab.click("Start")
+}
+
+pub fn two_friends() -> BrowserTab {
+  tab = open_tab("/")
+  start_duel(tab, "A friend")
+  tab
+}
 
 pub fn lengths(tab: BrowserTab) -> Text { tab.texts(css(".member .length")).join(", ") }
 pub fn news(tab: BrowserTab) -> List<Text> { tab.texts(css(".news > *")) }

@@ -4,6 +4,7 @@ import ./words
 
 fn headline() -> Text {
   if play.duel.is_over() { return "Pencils down!" }
+  if play.is_thinking { return "Blue is thinking" }
   if play.duel.is_moving {
     "{play.duel.turn.title} flicks…"
   } else {

@@ -17,13 +17,18 @@ pub view Notebook() {
   </aside>
 }
 
+fn team_name(side: Side) -> Text {
+  level = play.setup.computer else return side.title
+  "{side.title}: {if side == :red { "you" } else { level.title }}"
+}
+
 view Team(side: Side) {
   <section
     class="team {side.name}"
     class.to-play={play.duel.turn == side and not play.duel.is_over()}
   >
     <h2>
-      <span>{side.title}</span>
+      <span>{team_name(side)}</span>
       <small class="total">"{standings.total_length(play.duel.pencils, side)} mm"</small>
     </h2>
     for id in 0..pencil_count {

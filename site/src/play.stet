@@ -1,14 +1,45 @@
 // The duel that's being played.
+import ./rules/computer { Level, Search, Trial }
 import ./rules/desk { tick_seconds }
 import ./rules/duel as duels { Duel, Flick, PencilId }
-import ./rules/pencil { Pencil }
+import ./rules/layout { Layout }
+import ./rules/pencil { Pencil, Side }
 
-pub var duel = Duel(:maths, :red)
+const trials_a_frame = 3
+
+// `computer` is none when two friends are playing. Otherwise the computer plays Blue.
+pub data Setup { layout: Layout = :maths, computer: Level? = Level.daydreamer, first: Side = :red }
+
+pub var setup = Setup {}
+pub var duel = Duel(@setup.layout, @setup.first)
+pub var duel_number = 1
 
 // The pencils as they were before the latest flick.
 pub var earlier_pencils: List<Pencil> = []
 
-pub fn can_pick(id: PencilId) -> Bool { @duel.can_flick(id) }
+// What the computer has tried in this turn, and then the flick that it has settled on.
+pub var trials: List<Trial> = []
+pub var intention: Flick? = none
+
+pub live is_thinking = @setup.computer is not none
+  and @duel.turn == :blue
+  and not @duel.is_moving
+  and not @duel.is_over()
+
+pub fn start(chosen: Setup) {
+  @setup = chosen
+  @duel = Duel(chosen.layout, chosen.first)
+  @duel_number += 1
+  @earlier_pencils = []
+  forget_thoughts()
+}
+
+fn forget_thoughts() {
+  @trials = []
+  @intention = none
+}
+
+pub fn can_pick(id: PencilId) -> Bool { not @is_thinking and @duel.can_flick(id) }
 
 pub fn flick_by_hand(flick: Flick) {
   if can_pick(flick.pencil) { launch(flick) }
@@ -37,4 +68,28 @@ task slide {
       seconds_owed -= tick_seconds
     }
   }
+}
+
+// The trials are spread over frames, so that the page never stalls. The pauses are for the
+// onlooker.
+task think {
+  run while @is_thinking
+  restart on @duel_number
+
+  level = @setup.computer else return
+  var search = Search(@duel, Random.below(1_000_000_000))
+  await sleep(500ms)
+  for count in 1..=level.trial_count {
+    search.try_another()
+    @trials = search.trials
+    if count % trials_a_frame == 0 { _ = await Window.next_frame() }
+  }
+
+  await sleep(500ms)
+  flick = search.choice() else panic("the computer has no flick")
+  @trials = []
+  @intention = flick
+  await sleep(900ms)
+  forget_thoughts()
+  launch(flick)
 }

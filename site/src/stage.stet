@@ -2,7 +2,7 @@
 import ./aiming
 import ./art/desktop { Desktop }
 import ./camera { Camera }
-import ./guide { Ghosts, Guide, Halos }
+import ./guide { Ghosts, Guide, Halos, Trials }
 import ./pieces { Pieces }
 import ./play
 
@@ -31,6 +31,8 @@ fn press(event: PointerEvent) {
 }
 
 pub view Stage() {
+  live aimed = if play.is_thinking { play.intention } else { aiming.draft }
+
   <div class="stage">
     <svg
       viewBox={@camera.view_box()}
@@ -47,9 +49,10 @@ pub view Stage() {
       <g transform="rotate({@camera.degrees})">
         <Desktop/>
         <Halos/>
-        if aiming.draft is some(flick) { <Ghosts flick={flick}/> }
+        <Trials/>
+        if @aimed is some(flick) { <Ghosts flick={flick}/> }
         <Pieces duel={play.duel}/>
-        if aiming.draft is some(flick) { <Guide flick={flick} camera={@camera}/> }
+        if @aimed is some(flick) { <Guide flick={flick} camera={@camera}/> }
       </g>
     </svg>
   </div>
