@@ -24,7 +24,7 @@ main {
   display: grid;
   grid-template:
     "news  masthead" auto
-    "stage notebook" 1fr
+    "stage notebook" minmax(0, 1fr)
     / minmax(0, 1fr) 21rem;
   gap: 0 0.75rem;
   height: 100dvh;

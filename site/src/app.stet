@@ -1,7 +1,9 @@
 import ./aiming
+import ./class_photo { ClassPhoto }
 import ./new_duel { NewDuel }
 import ./news { News }
 import ./notebook { Notebook }
+import ./play
 import ./stage { Stage }
 
 view Page() {
@@ -14,6 +16,7 @@ view Page() {
     </header>
     <News/>
     <Stage/>
+    if play.duel.is_over() { <ClassPhoto pencils={play.duel.pencils}/> }
     <Notebook/>
     if @is_setting_up { <NewDuel on.close={@is_setting_up = false}/> }
   </main>

@@ -70,7 +70,9 @@ view Bell() {
 
   <footer class="bell" class.soon={@left <= 4}>
     <Icon name={icons.bell}/>
-    <p>"{@left.with_noun("flick", "flicks")} until the bell"</p>
+    <p>
+      if @left == 0 { "Time’s up" } else { "{@left.with_noun("flick", "flicks")} until the bell" }
+    </p>
     <div aria-hidden="true">
       for flick in 0..flicks_before_bell { <i class.spent={flick >= @left}></i> }
     </div>

@@ -1,8 +1,9 @@
 // The page's sentences about a duel.
 import ./rules/aim
 import ./rules/duel { Duel, Flick }
-import ./rules/pencil { Pencil, Spot }
+import ./rules/pencil { Pencil, Side, Spot }
 import ./rules/sharpening { Strength, cost }
+import ./rules/standings { survivor_count, total_length, winner }
 
 pub fn price(strength: Strength) -> Text {
   if cost(strength) == 0 { "free" } else { "−{cost(strength)} mm" }
@@ -30,4 +31,22 @@ pub fn report(before: [Pencil], after: [Pencil]) -> Text {
   }
 
   if fallen.is_empty() { bill } else { "{bill} {fallen.join(" and ")} fell off!" }
+}
+
+pub fn verdict(pencils: [Pencil]) -> Text {
+  side = winner(pencils) else return "It’s a draw"
+  "{side.title} wins!"
+}
+
+pub fn reason(pencils: [Pencil]) -> Text {
+  ahead = winner(pencils) else Side.red
+  (more, fewer) = (survivor_count(pencils, ahead), survivor_count(pencils, ahead.other()))
+  if more == 0 { return "Every pencil is on the floor." }
+  if fewer == 0 { return "{ahead.other().title} has no pencils left." }
+  if more > fewer {
+    return "The bell rang with {more} pencils standing against {fewer}."
+  }
+
+  (longer, shorter) = (total_length(pencils, ahead), total_length(pencils, ahead.other()))
+  "The bell rang at {more} each, so it went to length: {longer} mm against {shorter} mm."
 }

@@ -1,0 +1,65 @@
+.photo {
+  grid-area: stage;
+  place-self: center;
+  z-index: 1;
+  display: flex;
+  flex-direction: column;
+  align-items: center;
+  gap: 0.5rem;
+  width: min(40rem, 100% - 1.5rem);
+  max-height: 100%;
+  text-align: center;
+  animation: arrive 0.4s ease-out;
+}
+
+h2 {
+  margin: 0;
+  color: var(--side, var(--ink));
+  font-size: clamp(1.3rem, 6vh, 2.4rem);
+}
+
+svg {
+  width: 100%;
+  min-height: 0;
+}
+
+text {
+  fill: var(--chalk);
+  font-size: 6px;
+  text-anchor: middle;
+}
+
+.wall { fill: #25403c }
+.bench { fill: #e0b075 }
+
+.rule {
+  stroke: var(--chalk);
+  stroke-width: 0.4;
+  opacity: 0.2;
+}
+
+.major { opacity: 0.6 }
+.when-new { stroke: #9db3ad }
+.name, .height { fill: var(--ink) }
+
+.height {
+  font-size: 8px;
+  font-weight: bold;
+}
+
+.eye, .mouth {
+  fill: white;
+  stroke: black;
+  stroke-width: 0.5;
+}
+
+.absent { font: italic 1rem var(--font-heading) }
+.cheering { animation: hop 0.35s ease-out 10 alternate }
+
+@keyframes hop {
+  to { translate: 0 -7px }
+}
+
+@keyframes arrive {
+  from { opacity: 0; translate: 0 2rem; rotate: -3deg }
+}

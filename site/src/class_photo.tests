@@ -1,0 +1,83 @@
+import test_tabs { BrowserTab, becomes_true, css, open_tab, wait }
+import ./helpers { flick, lengths, news, two_friends }
+
+with test_tabs
+
+fn result_of(tab: BrowserTab) -> List<Text> {
+  wait(2s)
+  tab.texts(css(".photo h2, .photo p"))
+}
+
+fn dawdle(tab: BrowserTab, rounds: Int) {
+  for _ in 0..rounds {
+    flick(tab, "Red HB", 1)
+    flick(tab, "Blue HB", 1)
+  }
+}
+
+test "at the bell the survivors line up by height, and length settles a tie" {
+  tab = two_friends()
+  flick(tab, "Red HB", 40)
+  flick(tab, "Blue HB", 31)
+  flick(tab, "Red 2B", 60, swerve: -180)
+  flick(tab, "Blue 2H", 80, swerve: -180)
+  dawdle(tab, 10)
+  expect result_of(tab) == [
+    "Blue wins!",
+    "The bell rang at 2 each, so it went to length: 299 mm against 296 mm.",
+    "Absent: Red 2B, Blue 2H.",
+  ]
+  expect tab.texts(css(".photo .name")) == ["Red 2H", "Blue 2B", "Blue HB", "Red HB"]
+  expect tab.texts(css(".photo .height")) == ["150 mm", "150 mm", "149 mm", "146 mm"]
+  last = css(".photo [transform='translate(57)'] .survivor:not(.cheering) .standing")
+  expect tab.attribute(last, "transform") == "translate(0 -73) rotate(-90)"
+}
+
+test "at the bell the side with more pencils wins" {
+  tab = two_friends()
+  dawdle(tab, 11)
+  flick(tab, "Red HB", 40)
+  flick(tab, "Blue 2H", 60, swerve: -180)
+  expect result_of(tab)
+    == ["Red wins!", "The bell rang with 3 pencils standing against 2.", "Absent: Blue 2H."]
+}
+
+test "a duel in which nothing happens is a draw" {
+  tab = two_friends()
+  dawdle(tab, 12)
+  expect result_of(tab) == [
+    "It’s a draw",
+    "The bell rang at 3 each, so it went to length: 450 mm against 450 mm.",
+    "All present.",
+  ]
+}
+
+test "a side with no pencils has lost, and a rematch has new ones and the other side first" {
+  tab = two_friends()
+  for grade in ["2B", "HB", "2H"] {
+    flick(tab, "Red HB", 1)
+    flick(tab, "Blue {grade}", 60, swerve: -180)
+  }
+
+  expect result_of(tab)[..2] == ["Red wins!", "Blue has no pencils left."]
+  expect tab.is_disabled("Red HB")
+  tab.click("Rematch, with Blue first")
+  expect news(tab)[0] == "Blue to flick" and tab.count(css(".photo, .fallen")) == 0
+  expect lengths(tab) == "150 mm, 150 mm, 150 mm, 150 mm, 150 mm, 150 mm"
+}
+
+test "the computer plays a duel to its end, and opens the rematch" {
+  set_time_limit(120s)
+  tab = open_tab("/")
+  tab.set_frame_rate(10)
+  while news(tab)[0] != "Pencils down!" {
+    name = ["Red 2B", "Red HB", "Red 2H"].first_where(label => tab.is_enabled(label))
+    flick(tab, name else panic("Red has nothing to flick"), 70, swerve: -180)
+    expect becomes_true(10s, () => not news(tab)[0].starts_with("Blue"))
+  }
+
+  expect result_of(tab)[0] == "Blue wins!"
+  tab.click("Rematch, with Blue first")
+  expect becomes_true(10s, () => news(tab)[0] == "Red to flick")
+  expect tab.is_visible("23 flicks until the bell")
+}
