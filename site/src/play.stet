@@ -1,9 +1,11 @@
 // The duel that's being played.
+import ./litter
 import ./rules/computer { Level, Search, Trial }
 import ./rules/desk { tick_seconds }
 import ./rules/duel as duels { Duel, Flick, PencilId }
 import ./rules/layout { Layout }
 import ./rules/pencil { Pencil, Side }
+import ./rules/sharpening { cost }
 
 const trials_a_frame = 3
 
@@ -31,6 +33,7 @@ pub fn start(chosen: Setup) {
   @duel = Duel(chosen.layout, chosen.first)
   @duel_number += 1
   @earlier_pencils = []
+  litter.sweep()
   forget_thoughts()
 }
 
@@ -49,6 +52,11 @@ fn launch(flick: Flick) {
   before = @duel.pencils
   if not @duel.flick(flick) { return }
   @earlier_pencils = before
+  litter.shave(before[flick.pencil], cost(flick.strength))
+}
+
+fn tick() {
+  for knock in @duel.tick() { litter.flash(knock) }
 }
 
 // The duel moves in whole ticks, so a flick ends the same way at any frame rate.
@@ -64,7 +72,7 @@ task slide {
     seconds_owed += min(now - last_frame, 100.0) / 1000.0
     last_frame = now
     while seconds_owed >= tick_seconds {
-      _ = @duel.tick()
+      tick()
       seconds_owed -= tick_seconds
     }
   }

@@ -40,3 +40,12 @@ test "a flick that's half set up outlasts Cancel, but not a new duel" {
   start_duel(tab, "A friend")
   expect not tab.is_visible("Flick")
 }
+
+test "sharpening leaves shavings, a knock flashes, and a new duel has a clean desk" {
+  tab = open_tab("/")
+  flick(tab, "Red HB", 60)
+  expect tab.count(css(".shaving")) == 3 and tab.count(css(".flash")) == 1
+  start_duel(tab, "A friend")
+  flick(tab, "Red HB", 30)
+  expect tab.count(css(".shaving, .flash")) == 0
+}

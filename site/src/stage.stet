@@ -3,6 +3,7 @@ import ./aiming
 import ./art/desktop { Desktop }
 import ./camera { Camera }
 import ./guide { Ghosts, Guide, Halos, Trials }
+import ./litter { Flashes, Shavings }
 import ./pieces { Pieces }
 import ./play
 
@@ -48,10 +49,12 @@ pub view Stage() {
     >
       <g transform="rotate({@camera.degrees})">
         <Desktop/>
+        <Shavings/>
         <Halos/>
         <Trials/>
         if @aimed is some(flick) { <Ghosts flick={flick}/> }
         <Pieces duel={play.duel}/>
+        <Flashes/>
         if @aimed is some(flick) { <Guide flick={flick} camera={@camera}/> }
       </g>
     </svg>
