@@ -4,6 +4,7 @@ import ./new_duel { NewDuel }
 import ./news { News }
 import ./notebook { Notebook }
 import ./play
+import ./sound { SoundSwitch }
 import ./stage { Stage }
 
 view Page() {
@@ -13,6 +14,7 @@ view Page() {
     <header class="masthead">
       <h1><small>"The Shrinking"</small>" Pencil Duel"</h1>
       <button on.click={@is_setting_up = true}>"New duel"</button>
+      <SoundSwitch/>
     </header>
     <News/>
     <Stage/>

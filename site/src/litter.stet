@@ -36,7 +36,11 @@ pub view Shavings() {
   for i, shaving in @shavings key i {
     place = shaving.from + shaving.scatter
     if desk.margin(place) < 0.0 { continue }
-    <g class="shaving" style.--from-x="{-shaving.scatter.x}px" style.--from-y="{-shaving.scatter.y}px">
+    <g
+      class="shaving"
+      style.--from-x="{-shaving.scatter.x}px"
+      style.--from-y="{-shaving.scatter.y}px"
+    >
       <g transform="translate({place.x} {place.y}) rotate({shaving.degrees})">
         <path class="wood" d="{frill}L2 4Q0 1-2 4z"/>
         <path class="frill" d={frill} stroke={paint(shaving.side)}/>

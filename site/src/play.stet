@@ -6,6 +6,7 @@ import ./rules/duel as duels { Duel, Flick, PencilId }
 import ./rules/layout { Layout }
 import ./rules/pencil { Pencil, Side }
 import ./rules/sharpening { cost }
+import ./sound
 
 const trials_a_frame = 3
 
@@ -53,10 +54,20 @@ fn launch(flick: Flick) {
   if not @duel.flick(flick) { return }
   @earlier_pencils = before
   litter.shave(before[flick.pencil], cost(flick.strength))
+  sound.flick(cost(flick.strength))
 }
 
+fn count_on_desk() -> Int { @duel.pencils.count(pencil => pencil.is_on_desk()) }
+
 fn tick() {
-  for knock in @duel.tick() { litter.flash(knock) }
+  count_before = count_on_desk()
+  for knock in @duel.tick() {
+    litter.flash(knock)
+    sound.knock(knock.speed)
+  }
+
+  if count_on_desk() < count_before { sound.fall() }
+  if @duel.is_over() { sound.bell() }
 }
 
 // The duel moves in whole ticks, so a flick ends the same way at any frame rate.
@@ -71,7 +82,7 @@ task slide {
     // A hidden tab gets no frames, so a long gap counts as a short one.
     seconds_owed += min(now - last_frame, 100.0) / 1000.0
     last_frame = now
-    while seconds_owed >= tick_seconds {
+    while @duel.is_moving and seconds_owed >= tick_seconds {
       tick()
       seconds_owed -= tick_seconds
     }
