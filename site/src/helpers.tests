@@ -12,8 +12,10 @@ pub fn start_duel(tab: BrowserTab, opponent: Str, desk: Str = "Maths") {
   tab.click("Start")
 }
 
+// Sound needs a real browser, which is slower. The tests that play the computer leave it on.
 pub fn two_friends() -> BrowserTab {
   tab = open_tab("/")
+  if tab.attribute("Sound", "aria-pressed") == "true" { tab.click("Sound") }
   start_duel(tab, "A friend")
   tab
 }

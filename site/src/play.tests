@@ -20,6 +20,7 @@ test "the computer shows its trials and its price, pays that, and hands the turn
 }
 
 test "a new duel drops whatever the computer was in the middle of" {
+  set_time_limit(120s)
   tab = open_tab("/")
   flick(tab, "Red HB", 40)
   wait(each(700ms, 1500ms, 2100ms))
