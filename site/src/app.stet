@@ -1,19 +1,25 @@
+import icons { Icon }
 import ./aiming
 import ./class_photo { ClassPhoto }
 import ./new_duel { NewDuel }
 import ./news { News }
 import ./notebook { Notebook }
 import ./play
+import ./rule_book { RuleBook }
 import ./sound { SoundSwitch }
 import ./stage { Stage }
 
 view Page() {
   var is_setting_up = false
+  var is_reading_rules = false
 
   <main class="light" on.keydown.escape={aiming.cancel()}>
     <header class="masthead">
       <h1><small>"The Shrinking"</small>" Pencil Duel"</h1>
       <button on.click={@is_setting_up = true}>"New duel"</button>
+      <button class="icon" aria-label="Rules" title="Rules" on.click={@is_reading_rules = true}>
+        <Icon name={icons.book_open}/>
+      </button>
       <SoundSwitch/>
     </header>
     <News/>
@@ -21,5 +27,6 @@ view Page() {
     if play.duel.is_over() { <ClassPhoto pencils={play.duel.pencils}/> }
     <Notebook/>
     if @is_setting_up { <NewDuel on.close={@is_setting_up = false}/> }
+    if @is_reading_rules { <RuleBook on.close={@is_reading_rules = false}/> }
   </main>
 }

@@ -1,5 +1,5 @@
 import test_tabs { css, open_tab }
-import ./helpers { placement_of }
+import ./helpers { flick, placement_of }
 
 with test_tabs
 
@@ -16,4 +16,19 @@ test "the sound stays off after a reload" {
   tab.click("Sound")
   tab.reload()
   expect tab.attribute("Sound", "aria-pressed") == "false"
+}
+
+test "the rules give the prices" {
+  tab = open_tab("/")
+  tab.click("Rules")
+  expect tab.texts(css(".prices dd")) == ["free", "−4 mm", "−12 mm", "−25 mm", "−40 mm"]
+  tab.click("Back to the desk")
+  expect tab.count(css(".prices")) == 0
+}
+
+test "the pull is demonstrated until the first flick" {
+  tab = open_tab("/")
+  expect tab.count(css(".hint")) == 1
+  flick(tab, "Red HB", 5)
+  expect tab.count(css(".hint")) == 0
 }

@@ -31,7 +31,7 @@
   stroke-linejoin: round;
 }
 
-.finger, .tag rect {
+.finger, .tag rect, .note rect {
   fill: var(--price);
   stroke: white;
   stroke-width: 1.2;
@@ -44,7 +44,7 @@
   stroke-linejoin: round;
 }
 
-.tag text {
+.tag text, .note text {
   fill: white;
   font-size: 12.5px;
   font-weight: bold;
@@ -80,4 +80,17 @@
 
 @keyframes sketch {
   from { stroke-dashoffset: 1 }
+}
+
+.hint .band { animation: stretch 2.2s ease-in-out infinite }
+.hint .finger { animation: draw-back 2.2s ease-in-out infinite }
+
+@keyframes stretch {
+  0%, 10%, 84%, 100% { scale: 0 1 }
+  60%, 80% { scale: 1 1 }
+}
+
+@keyframes draw-back {
+  0%, 10%, 84%, 100% { translate: 60px }
+  60%, 80% { translate: 0 }
 }

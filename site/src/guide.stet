@@ -23,6 +23,23 @@ pub view Halos() {
   }
 }
 
+// A demonstration of the pull, on Red's middle pencil.
+pub view Hint(camera: Camera) {
+  live opener = play.duel.pencils.first_where(pencil => pencil.side == :red and pencil.grade == :medium)
+
+  if @opener is some(pencil) {
+    <g class="guide hint" transform="translate({pencil.motion.center.x} {pencil.motion.center.y})">
+      <path class="band" d="M0-4L-60 0L0 4"/>
+      <circle class="finger" cx="-60" r="6"/>
+      <g class="note" transform="translate(62) rotate({-camera.degrees})">
+        <rect x="-42" y="-19" width="84" height="38" rx="6"/>
+        <text y="-3">"Pull back,"</text>
+        <text y="12">"then let go"</text>
+      </g>
+    </g>
+  }
+}
+
 // A pencil stroke for each flick that the computer is weighing up.
 pub view Trials() {
   for i, trial in play.trials key i {

@@ -2,7 +2,7 @@
 import ./aiming
 import ./art/desktop { Desktop }
 import ./camera { Camera }
-import ./guide { Ghosts, Guide, Halos, Trials }
+import ./guide { Ghosts, Guide, Halos, Hint, Trials }
 import ./litter { Flashes, Shavings }
 import ./pieces { Pieces }
 import ./play
@@ -32,6 +32,7 @@ fn press(event: PointerEvent) {
 }
 
 pub view Stage() {
+  live is_newcomer = play.duel_number == 1 and play.earlier_pencils.is_empty()
   live aimed = if play.is_thinking { play.intention } else { aiming.draft }
 
   <div class="stage">
@@ -55,6 +56,7 @@ pub view Stage() {
         if @aimed is some(flick) { <Ghosts flick={flick}/> }
         <Pieces duel={play.duel}/>
         <Flashes/>
+        if @is_newcomer and @aimed is none { <Hint camera={@camera}/> }
         if @aimed is some(flick) { <Guide flick={flick} camera={@camera}/> }
       </g>
     </svg>

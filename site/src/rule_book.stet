@@ -1,0 +1,46 @@
+// The rules, as a player reads them. The figures come from the code that keeps them.
+import widgets/dialog { Dialog }
+import ./art/pencil_art { PencilArt }
+import ./rules/body { Motion }
+import ./rules/duel { flicks_before_bell }
+import ./rules/pencil { Pencil }
+import ./rules/sharpening { Strength, free_strength, full_strength, stub_length }
+import ./rules/vector { Vector }
+import ./words
+
+const sample_strengths: List<Strength> = [free_strength, 40, 60, 80, full_strength]
+const sample = Pencil { side: :red, grade: :medium, motion: Motion { center: Vector {} } }
+
+pub view RuleBook(on.close) {
+  <Dialog class="paper" aria-label="The rules" on.close={on.close()}>
+    <h2 tabindex="-1" autofocus>"The rules"</h2>
+    <p>
+      <b>"Knock the other side off. "</b>
+      "A pencil falls only when its balance point, the white dot, leaves the desk. This one is safe:"
+    </p>
+    <svg viewBox="-170 -16 290 32" role="img" aria-label="A pencil with almost half of its length over the edge">
+      <rect x="-170" y="-16" width="290" height="32" fill="#2d5553"/>
+      <rect x="-170" y="-16" width="175" height="32" fill="#e0b075"/>
+      <PencilArt pencil={sample}/>
+    </svg>
+    <p>
+      <b>"Pay for strength with length. "</b>
+      "A hard flick sharpens the pencil that makes it, for good. A stub is hard to hit, but light and easy to shove. "
+      "No pencil goes below {stub_length} mm, so a short one can only flick as hard as it can pay for."
+    </p>
+    <dl class="prices">
+      for strength in sample_strengths {
+        <div><dt>"Strength {strength}"</dt><dd>{words.price(strength)}</dd></div>
+      }
+    </dl>
+    <p>
+      <b>"Beat the bell. "</b>
+      "It rings after {flicks_before_bell / 2} flicks each. Then the side with more pencils wins, and their total length settles a tie."
+    </p>
+    <p>
+      <b>"Aim by the outlines. "</b>
+      "They show how a flick will start, and a dark one warns of a fall. To call off a pull, bring it back to where it began, or press Escape."
+    </p>
+    <button class="primary" on.click={on.close()}>"Back to the desk"</button>
+  </Dialog>
+}
