@@ -7,7 +7,7 @@ test "the page opens on a desk with six pencils and its clutter" {
   tab = open_tab("/")
   expect tab.count(css("[data-piece]")) == 11
   expect placement_of(tab, "Red HB") == "translate(-180.0 0.0) rotate(-90.0)"
-  expect placement_of(tab, "Blue 2B") == "translate(205.0 120.0) rotate(148.0)"
+  expect placement_of(tab, "Blue 2B") == "translate(205.0 138.0) rotate(162.0)"
 }
 
 test "the sound stays off after a reload" {

@@ -25,7 +25,8 @@ pub view Halos() {
 
 // A demonstration of the pull, on Red's middle pencil.
 pub view Hint(camera: Camera) {
-  live opener = play.duel.pencils.first_where(pencil => pencil.side == :red and pencil.grade == :medium)
+  live opener =
+    play.duel.pencils.first_where(pencil => pencil.side == :red and pencil.grade == :medium)
 
   if @opener is some(pencil) {
     <g class="guide hint" transform="translate({pencil.motion.center.x} {pencil.motion.center.y})">

@@ -18,7 +18,11 @@ pub view RuleBook(on.close) {
       <b>"Knock the other side off. "</b>
       "A pencil falls only when its balance point, the white dot, leaves the desk. This one is safe:"
     </p>
-    <svg viewBox="-170 -16 290 32" role="img" aria-label="A pencil with almost half of its length over the edge">
+    <svg
+      viewBox="-170 -16 290 32"
+      role="img"
+      aria-label="A pencil with almost half of its length over the edge"
+    >
       <rect x="-170" y="-16" width="290" height="32" fill="#2d5553"/>
       <rect x="-170" y="-16" width="175" height="32" fill="#e0b075"/>
       <PencilArt pencil={sample}/>

@@ -9,7 +9,7 @@ fn opening(pencil: PencilId, heading: Heading, strength: Strength) -> Ending? {
 expect opening(1, 0, 20) == Ending.rests
 expect opening(1, 0, 60) == Ending.knocks
 expect opening(0, 180, 60) == Ending.falls
-expect opening(2, 349, 100) == Ending.slides_on
+expect opening(2, 341, 100) == Ending.slides_on
 expect opening(3, 0, 20) is none
 
 test "a forecast of resting or falling comes true" (layout: Layout, flick: Flick) {

@@ -43,9 +43,9 @@ pub fn Layout.clutter(self) -> List<Thing> {
 }
 
 table red_start(grade: Grade) -> Motion {
-  :soft   => lying(-205.0, -120.0, degrees: -32.0)
+  :soft   => lying(-205.0, -138.0, degrees: -18.0)
   :medium => lying(-180.0, 0.0, degrees: -90.0)
-  :hard   => lying(-205.0, 120.0, degrees: 32.0)
+  :hard   => lying(-205.0, 138.0, degrees: 18.0)
 }
 
 pub fn starting_pencils() -> List<Pencil> {
