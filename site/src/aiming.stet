@@ -4,7 +4,8 @@ import ./rules/aim
 import ./rules/duel { Flick, PencilId }
 import ./rules/vector { Vector }
 
-type Grip { pointer: Int, start: Vector, is_pulled: Bool = false }
+// `unpulled` is the draft as it was when the pull began.
+type Grip { pointer: Int, start: Vector, unpulled: Flick, is_pulled: Bool = false }
 
 pub var draft: Flick? = none
 var grip: Grip? = none
@@ -43,20 +44,21 @@ pub fn shoot() {
   play.flick_by_hand(flick)
 }
 
+// Once a pencil is picked, a pull can begin anywhere, since one at the screen's edge has no room.
 pub fn grab(pointer: Int, point: Vector, reach: F64) {
   if @is_gripping { return }
-  cancel()
-  id = aim.pencil_near(play.duel, point, reach) else return
-  if not play.can_pick(id) { return }
-  @draft = aim.suggestion(play.duel, id, play.duel.pencils[id].spot_nearest(point))
-  @grip = Grip { pointer, start: point }
+  if aim.pencil_near(play.duel, point, reach) is some(id) and play.can_pick(id) {
+    @draft = aim.suggestion(play.duel, id, play.duel.pencils[id].spot_nearest(point))
+  }
+
+  if @draft is some(unpulled) { @grip = Grip { pointer, start: point, unpulled } }
 }
 
 pub fn pull(pointer: Int, point: Vector) {
-  (some(held), some(flick)) = (@grip, @draft) else return
+  held = @grip else return
   if held.pointer != pointer { return }
-  pulled = aim.pulled(play.duel, flick, point - held.start)
-  @draft = pulled else aim.suggestion(play.duel, flick.pencil, flick.spot)
+  pulled = aim.pulled(play.duel, held.unpulled, point - held.start)
+  @draft = pulled else held.unpulled
   @grip = Grip { ..held, is_pulled: pulled is not none }
 }
 

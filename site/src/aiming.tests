@@ -1,4 +1,4 @@
-import test_tabs { BrowserTab, css, role }
+import test_tabs { BrowserTab, css, open_tab, role }
 import ./helpers { flick, lengths, placement_of, readings, two_friends, wait_for_rest }
 
 with test_tabs
@@ -86,4 +86,34 @@ test "on a phone the desk is upright, and Red pulls down to flick at Blue" {
   expect readings(tab) == ["the middle", "at Blue HB", "100 of 100"]
   tab.finger_up()
   expect lengths(tab).starts_with("150 mm, 110 mm")
+}
+
+test "a picked pencil can be pulled from anywhere, but no harder than it can pay for" {
+  set_time_limit(120s)
+  tab = two_friends()
+  for strength in [100, 100, 60] {
+    flick(tab, "Red HB", strength, spot: 100)
+    flick(tab, "Blue HB", 1)
+  }
+
+  // It has paid 40, 40 and 12 mm, and so has 28 to spare.
+  tab.click("Red HB")
+  expect tab.attribute("Strength", "max") == "85"
+  tab.point_at(desk(), 350.0, 250.0)
+  tab.pointer_down()
+  tab.point_at(desk(), 100.0, 250.0)
+  expect readings(tab)[2] == "85 of 85" and tab.texts(css("#bill")) == ["58 → 30 mm"]
+  tab.pointer_up()
+  expect lengths(tab).starts_with("150 mm, 30 mm")
+}
+
+test "the computer's pencils can't be pulled while it's thinking" {
+  tab = open_tab("/")
+  flick(tab, "Red HB", 5)
+  tab.point_at(desk(), 180.0, 0.0)
+  tab.pointer_down()
+  tab.point_at(desk(), 100.0, 0.0)
+  expect readings(tab).is_empty()
+  tab.pointer_up()
+  expect tab.is_visible("23 flicks until the bell")
 }

@@ -30,8 +30,9 @@ pub fn wait_for_rest(tab: BrowserTab) {
 }
 
 // Plays a whole turn with the sliders.
-pub fn flick(tab: BrowserTab, name: Str, strength: Int, swerve: Int = 0) {
+pub fn flick(tab: BrowserTab, name: Str, strength: Int, swerve: Int = 0, spot: Int = 0) {
   tab.click(name)
+  tab.type("Strike", "{spot}")
   tab.type("Aim", "{swerve}")
   tab.type("Strength", "{strength}")
   tab.click("Flick")
