@@ -5,6 +5,7 @@
   <meta name="viewport" content="width=device-width, initial-scale=1">
   <title>The Shrinking Pencil Duel</title>
   <meta name="description" content="Flick pencils across a school desk, and pay for every hard flick with their length.">
+  <link rel="icon" href="/icon.svg">
   %SCRIPTS%
   %STYLES%
 </head>

@@ -32,3 +32,8 @@ test "the pull is demonstrated until the first flick" {
   flick(tab, "Red HB", 5)
   expect tab.count(css(".hint")) == 0
 }
+
+test "clicking and typing at random breaks nothing" {
+  set_time_limit(120s)
+  open_tab("/").run_random_steps(60)
+}

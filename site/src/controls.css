@@ -1,5 +1,5 @@
 /* The instructions and the sliders are the same height, so that nothing jumps as a drag begins. */
-.controls { min-height: 11.5rem }
+.controls { min-height: 12.5rem }
 
 ol {
   display: grid;
@@ -12,19 +12,20 @@ ol {
 
 form {
   display: grid;
-  gap: 0.4rem;
+  gap: 0.2rem;
 }
 
 .slider {
   display: grid;
-  grid-template-columns: 3.7rem minmax(0, 1fr) 6.2rem;
+  grid-template-columns: auto 1fr;
   align-items: center;
-  gap: 0.3rem;
+  line-height: 1.1;
 }
 
 input {
+  grid-area: 2 / 1 / 3 / 3;
   width: 100%;
-  height: 1.6rem;
+  height: 1.4rem;
 }
 
 .reading {

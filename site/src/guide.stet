@@ -78,7 +78,7 @@ pub view Guide(flick: Flick, camera: Camera) {
   >
     if aiming.is_gripping {
       <circle class="range" r={slack + F64(free_strength)}/>
-      <circle class="range limit" r={slack + F64(strength_limit(@pencil.length))}/>
+      <circle class="range" r={slack + F64(strength_limit(@pencil.length))}/>
     }
     if not aiming.is_slack {
       <Arrow flick={flick}/>

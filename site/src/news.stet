@@ -13,8 +13,12 @@ fn headline() -> Text {
 }
 
 fn detail() -> Text {
-  if play.earlier_pencils.is_empty() { return "Knock the other side’s pencils off the desk." }
-  words.report(play.earlier_pencils, play.duel.pencils)
+  if not play.earlier_pencils.is_empty() {
+    return words.report(play.earlier_pencils, play.duel.pencils)
+  }
+
+  rival = if play.setup.computer is none { "other side" } else { "computer" }
+  "Knock the {rival}’s pencils off the desk."
 }
 
 pub view News() {

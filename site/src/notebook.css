@@ -2,7 +2,7 @@
   grid-area: notebook;
   align-self: center;
   display: grid;
-  gap: 1rem;
+  gap: clamp(0.5rem, 1.6vh, 1.25rem);
   max-height: 100%;
   overflow-y: auto;
   outline: none;

@@ -26,7 +26,7 @@ test "a new duel drops whatever the computer was in the middle of" {
   wait(each(700ms, 1500ms, 2100ms))
   start_duel(tab, "Prefect", desk: "Wet lunch")
   wait(5s)
-  expect news(tab) == ["Red to flick", "Knock the other side’s pencils off the desk."]
+  expect news(tab) == ["Red to flick", "Knock the computer’s pencils off the desk."]
   expect lengths(tab) == "150 mm, 150 mm, 150 mm, 150 mm, 150 mm, 150 mm"
   expect tab.count(css(".trial, .tag")) == 0 and tab.count(css("[data-piece=apple]")) == 2
 }

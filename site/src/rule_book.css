@@ -1,5 +1,9 @@
 h2 { outline: none }
-p { margin: 0.7rem 0 }
+
+p {
+  margin: 0.7rem 0;
+  color: inherit;
+}
 
 svg {
   display: block;
@@ -14,12 +18,13 @@ svg {
   padding: 0.5rem 0;
   border-radius: 0.3rem;
   background: #fff3b5;
+  font-size: min(1em, 3.2vw);
   text-align: center;
 }
 
 dt {
   color: var(--faint-ink);
-  font-size: 0.8rem;
+  font-size: 0.9em;
 }
 
 dd {

@@ -8,7 +8,7 @@ import ./vector { Vector }
 pub table Layout | title: Str  | blurb: Str {
   maths          | "Maths"     | "An ink pot to bank off, and springy erasers"
   art            | "Art"       | "Plenty to scatter, and nowhere to hide"
-  lunch          | "Wet lunch" | "A pencil case and apples that won't budge"
+  lunch          | "Wet lunch" | "A pencil case and apples that won’t budge"
 }
 
 fn lying(x: F64, y: F64, degrees: F64 = 0.0) -> Motion {
