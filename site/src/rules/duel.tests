@@ -7,6 +7,17 @@ fn Duel.play(edit self, flick: Flick) {
   @settle()
 }
 
+// This doesn't use contact.between, which can't see two pencils that lie across each other.
+fn are_crossed(first: Pencil, second: Pencil) -> Bool {
+  straddles(first, second) and straddles(second, first)
+}
+
+fn straddles(pencil: Pencil, line: Pencil) -> Bool {
+  axis = Vector.at_angle(line.motion.angle)
+  center = line.motion.center
+  axis.cross(pencil.point_at(-100) - center) * axis.cross(pencil.point_at(100) - center) < 0.0
+}
+
 test "a hard flick shortens just its own pencil, and then the turn passes" {
   var duel = Duel(:maths, :red)
   expect duel.flick(Flick { pencil: 1, spot: 0, heading: 0, strength: 60 })
@@ -59,7 +70,15 @@ test "every flick ends within four seconds, with nothing overlapping and nothing
   for flick in flicks {
     // Whichever pencil is drawn, its counterpart on the side to play is used.
     _ = duel.flick(Flick { ..flick, pencil: flick.pencil % 3 + 3 * Int(duel.turn) })
-    for _ in 0..480 { _ = duel.tick() }
+    for _ in 0..480 {
+      if not duel.is_moving { break }
+      _ = duel.tick()
+      standing = duel.pencils.filter(pencil => pencil.is_on_desk())
+      for i, pencil in standing {
+        expect not standing[..i].any(other => are_crossed(pencil, other))
+      }
+    }
+
     expect not duel.is_moving
 
     bodies = duel.bodies().filter(body => desk.holds(body.motion))
