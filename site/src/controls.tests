@@ -76,3 +76,13 @@ test "the outline on the desk shows where a gentle flick will stop, and warns of
   wait_for_rest(tab)
   expect promised == placement_of(tab, "Red HB")
 }
+
+test "the arrow points where the flick will go, and the band is as long as it's strong" {
+  tab = two_friends()
+  tab.click("Red HB")
+  tab.type("Aim", "25")
+  tab.type("Strength", "70")
+  expect readings(tab)[1] == "25° right of HB"
+  expect tab.attribute(css(".arrow"), "transform") == "rotate(25)"
+  expect tab.attribute(css(".arrow .finger"), "cx") == "-82"
+}
