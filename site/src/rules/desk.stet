@@ -12,6 +12,11 @@ pub const tick_seconds = 1.0 / 120.0
 const longest_stride = 2.0
 const quietest_knock = 40.0
 
+// An overlap this shallow can't be seen, so it isn't worth another pass. The limit on passes keeps
+// a jam from stalling the page.
+const slight_overlap = 0.01
+const most_passes = 100
+
 pub data Knock { point: Vector, speed: F64 }
 
 // Only the balance point matters, however much overhangs.
@@ -33,15 +38,16 @@ pub fn tick(edit bodies: List<Body>) -> List<Knock> {
 
   strides = (top_speed(bodies) * tick_seconds / longest_stride).ceil().to_int_clamped(1, 100)
   var knocks = List<Knock>()
+  var has_moved = List.filled(bodies.size, false)
   for _ in 0..strides {
-    for edit body in bodies {
-      if is_sliding(body.motion) { body.slide(tick_seconds / F64(strides)) }
+    for i in 0..bodies.size {
+      has_moved[i] = is_sliding(bodies[i].motion)
+      if has_moved[i] { bodies[i].slide(tick_seconds / F64(strides)) }
     }
 
-    for later in 0..bodies.size {
-      for earlier in 0..later {
-        if collide(edit bodies, earlier, later) is some(knock) { knocks.push(knock) }
-      }
+    // Parting two bodies can press one of them into a third, so a crowd takes several passes.
+    for _ in 0..most_passes {
+      if collide(edit bodies, edit has_moved, edit knocks) <= slight_overlap { break }
     }
   }
 
@@ -59,12 +65,22 @@ fn top_speed(bodies: [Body]) -> F64 {
   fastest
 }
 
-fn collide(edit bodies: List<Body>, earlier: Int, later: Int) -> Knock? {
-  require 0 <= earlier < later < bodies.size
+// Bounces each pair that touches, and returns the deepest overlap that it found. It goes by what
+// has moved in this stride, and not by what has speed, since a body may have just stopped, or been
+// shoved aside without gaining any.
+fn collide(edit bodies: List<Body>, edit has_moved: List<Bool>, edit knocks: List<Knock>) -> F64 {
+  var deepest = 0.0
+  for later in 0..bodies.size {
+    for earlier in 0..later {
+      if not (has_moved[earlier] or has_moved[later]) { continue }
+      if not (holds(bodies[earlier].motion) and holds(bodies[later].motion)) { continue }
+      touch = contact.between(bodies[earlier], bodies[later]) else continue
+      speed = touch.resolve(edit bodies[..later][earlier], edit bodies[later])
+      if speed >= quietest_knock { knocks.push(Knock { point: touch.point, speed }) }
+      for i in [earlier, later] { has_moved[i] = bodies[i].shape.inverse_mass > 0.0 }
+      deepest = max(deepest, touch.depth)
+    }
+  }
 
-  if bodies[earlier].motion.is_still() and bodies[later].motion.is_still() { return none }
-  if not (holds(bodies[earlier].motion) and holds(bodies[later].motion)) { return none }
-  touch = try contact.between(bodies[earlier], bodies[later])
-  speed = touch.resolve(edit bodies[..later][earlier], edit bodies[later])
-  if speed < quietest_knock { none } else { Knock { point: touch.point, speed } }
+  deepest
 }

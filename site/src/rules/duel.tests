@@ -1,4 +1,6 @@
-import ./contact
+import random { Rng }
+import ./body { Motion }
+import ./ruler { deepest_overlap }
 
 fn nudge(pencil: PencilId) -> Flick { Flick { pencil, spot: 0, heading: 0, strength: 1 } }
 
@@ -7,15 +9,38 @@ fn Duel.play(edit self, flick: Flick) {
   @settle()
 }
 
-// This doesn't use contact.between, which can't see two pencils that lie across each other.
-fn are_crossed(first: Pencil, second: Pencil) -> Bool {
-  straddles(first, second) and straddles(second, first)
+// Plays out a flick, which has to end within four seconds, with nothing heavy moved. On the way,
+// nothing may sink into anything else, let alone pass through it.
+fn Duel.watch(edit self) {
+  heavy = @clutter.filter(thing => thing.kind.mass is none)
+  for _ in 0..480 {
+    if not @is_moving { break }
+    _ = @tick()
+    expect deepest_overlap(@bodies()) < 0.1
+  }
+
+  expect not @is_moving
+  expect @bodies().all(body => body.motion.center.length() < 400.0)
+  expect @clutter.filter(thing => thing.kind.mass is none) == heavy
 }
 
-fn straddles(pencil: Pencil, line: Pencil) -> Bool {
-  axis = Vector.at_angle(line.motion.angle)
-  center = line.motion.center
-  axis.cross(pencil.point_at(-100) - center) * axis.cross(pencil.point_at(100) - center) < 0.0
+fn resting(x: F64, y: F64, angle: F64) -> Motion { Motion { center: Vector { x, y }, angle } }
+
+// Drops the pencils in a heap, each as near to `middle` as it will go without touching anything.
+fn crowded(layout: Layout, middle: Vector, edit rng: Rng) -> Duel {
+  var duel = Duel(layout, :red)
+  for id in 0..pencil_count {
+    duel.pencils[id].length = rng.between(30, 150)
+    var spread = 1.0
+    loop {
+      center = middle + Vector { x: rng.normal(), y: rng.normal() } * spread
+      duel.pencils[id].motion = Motion { center, angle: F64(rng.below(360)).to_radians() }
+      if deepest_overlap(duel.bodies()) == 0.0 { break }
+      spread += 0.5
+    }
+  }
+
+  duel
 }
 
 test "a hard flick shortens just its own pencil, and then the turn passes" {
@@ -70,25 +95,50 @@ test "every flick ends within four seconds, with nothing overlapping and nothing
   for flick in flicks {
     // Whichever pencil is drawn, its counterpart on the side to play is used.
     _ = duel.flick(Flick { ..flick, pencil: flick.pencil % 3 + 3 * Int(duel.turn) })
-    for _ in 0..480 {
-      if not duel.is_moving { break }
-      _ = duel.tick()
-      standing = duel.pencils.filter(pencil => pencil.is_on_desk())
-      for i, pencil in standing {
-        expect not standing[..i].any(other => are_crossed(pencil, other))
-      }
-    }
-
-    expect not duel.is_moving
-
-    bodies = duel.bodies().filter(body => desk.holds(body.motion))
-    for i, body in bodies {
-      expect bodies[..i].all(other => (contact.between(other, body)?.depth else 0.0) < 0.5)
-    }
-
-    expect duel.bodies().all(body => body.motion.center.length() < 400.0)
-    for i, thing in layout.clutter() {
-      if thing.kind.mass is none { expect duel.clutter[i] == thing }
-    }
+    duel.watch()
   }
+}
+
+test "the same holds where the pencils are crowded together" (layout: Layout, seed: Int) {
+  var rng = random.new(seed)
+
+  // On Wet lunch, this is between the pencil case and an apple, where a pencil can jam.
+  var duel = crowded(layout, Vector { x: -30.0, y: 60.0 }, edit rng)
+  for _ in 0..6 {
+    pencil: PencilId = rng.below(3) + 3 * Int(duel.turn)
+    strength = rng.between(1, strength_limit(duel.pencils[pencil].length))
+    _ = duel.flick(Flick {
+      pencil,
+      spot: rng.between(-100, 100),
+      heading: rng.below(360),
+      strength,
+    })
+
+    duel.watch()
+  }
+}
+
+test "nothing overlaps in a duel where Red keeps to the middle of the desk" {
+  var duel = Duel(:lunch, :blue)
+  for (pencil, spot, heading, strength) in [
+    (5, 76, 168, 83), (0, 0, 34, 30), (3, 1, 209, 62), (2, 0, 326, 30), (3, -26, 194, 74),
+    (2, 0, 329, 30), (3, 4, 231, 99), (2, 0, 330, 30), (5, 15, 132, 49), (1, 0, 2, 30),
+    (3, -68, 47, 64), (2, 0, 328, 30), (3, 0, 120, 31), (1, 0, 346, 30), (3, 22, 37, 65),
+    (2, 0, 307, 30), (3, 39, 126, 26), (1, 0, 323, 30), (3, 5, 34, 57), (2, 0, 287, 30),
+  ] {
+    expect duel.flick(Flick { pencil, spot, heading, strength })
+    duel.watch()
+  }
+}
+
+// That duel's next flick once left Red's HB at rest 3.2 mm inside its 2H. The position is written
+// out, since the smallest change to the physics sends twenty flicks somewhere else.
+test "a pencil that's nudged slowly against a second doesn't sink into it" {
+  var duel = Duel(:lunch, :blue)
+  duel.pencils[1].motion = resting(-33.888, 30.148, -2.86332)
+  duel.pencils[2].motion = resting(-10.303, 64.198, -0.01179)
+  duel.pencils[3].motion = resting(-101.414, -11.334, 3.98881)
+  duel.pencils[3].length = 34
+  expect duel.flick(Flick { pencil: 3, spot: 22, heading: 30, strength: 34 })
+  duel.watch()
 }
