@@ -36,8 +36,22 @@ pub type Duel {
 }
   claim @pencils.size == pencil_count
   claim 0 <= @flicks_left <= flicks_before_bell
+  claim every method { nothing_comes_back(old self, self) }
+
+// No pencil grows, changes sides or returns from the floor, and the bell is never put back.
+pub spec fn nothing_comes_back(before: Duel, after: Duel) -> Bool {
+  after.flicks_left <= before.flicks_left and every id, was in before.pencils {
+    now = after.pencils[id]
+    now.length <= was.length and now.side == was.side and (was.is_on_desk() or not now.is_on_desk())
+  }
+}
 
 pub fn Duel.new(layout: Layout, first: Side) -> Duel {
+  claim result.turn == first and result.flicks_left == 24 and not result.is_moving
+  claim every id, pencil in result.pencils {
+    pencil.length == 150 and pencil.is_on_desk() and (pencil.side == :red) == (id < 3)
+  }
+
   Duel { pencils: starting_pencils(), clutter: layout.clutter(), turn: first }
 }
 
@@ -46,6 +60,12 @@ pub fn Duel.has_pencils(self, side: Side) -> Bool {
 }
 
 pub fn Duel.is_over(self) -> Bool {
+  spec is_wiped_out = any side: Side {
+    every pencil in @pencils { pencil.side != side or not pencil.is_on_desk() }
+  }
+
+  claim result == (not @is_moving and (@flicks_left == 0 or is_wiped_out))
+
   not @is_moving and (@flicks_left == 0 or not @has_pencils(:red) or not @has_pencils(:blue))
 }
 
@@ -65,6 +85,7 @@ pub fn Duel.flick(edit self, flick: Flick) -> Bool {
   spec can_pay = chosen.length - cost(flick.strength) >= stub_length
   claim result == (is_ready and chosen.side == old @turn and chosen.is_on_desk() and can_pay)
   claim if result { @flicks_left == old @flicks_left - 1 } else { identical(self, old self) }
+  claim if result { @is_moving and @turn == old @turn }
 
   // The pencil that's flicked pays exactly the price, and no other pays anything.
   claim every id, pencil in old @pencils {
@@ -102,6 +123,12 @@ pub fn Duel.tick(edit self) -> List<Knock> {
   claim every id, pencil in old @pencils { pencil.is_on_desk() or not @pencils[id].is_on_desk() }
   claim @flicks_left == old @flicks_left
   claim (@turn != old @turn) == (old @is_moving and not @is_moving)
+  claim if not old @is_moving { identical(self, old self) }
+
+  // A pencil that's heading for the edge isn't saved by the turn ending early.
+  claim if @turn != old @turn {
+    every pencil in @pencils { pencil.motion.is_still() or not pencil.is_on_desk() }
+  }
 
   if not @is_moving { return [] }
   var bodies = @bodies()

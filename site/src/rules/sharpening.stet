@@ -21,6 +21,13 @@ pub fn cost(strength: Strength) -> Int {
   (paid_energy * full_cost).ceil_div(full_strength * full_strength - free_energy)
 }
 
+// The figures are written out, so that a slip in a constant can't take the claims along with it.
+pub proof fn keeps_to_the_rule_book(strength: Strength, length: Length) {
+  claim (cost(strength) == 0) == (strength <= 30)
+  claim cost(strength) <= cost(100) == 40
+  claim 30 <= length <= 150
+}
+
 pub proof fn harder_is_never_cheaper(softer: Strength, harder: Strength) {
   claim if softer <= harder { cost(softer) <= cost(harder) }
   claim if free_strength <= softer and softer + 5 <= harder { cost(softer) < cost(harder) }
