@@ -6,8 +6,14 @@ import ./news { News }
 import ./notebook { Notebook }
 import ./play
 import ./rule_book { RuleBook }
+import ./rules/game { Game }
 import ./sound { SoundSwitch }
 import ./stage { Stage }
+
+// These cover every handler and task. New pencils come only from the New duel dialog or the result,
+// and only the task that follows the frames makes anything slide.
+claim never uses Game.start except [NewDuel, ClassPhoto]
+claim never uses Game.tick except [play.slide]
 
 view Page() {
   var is_setting_up = false

@@ -1,6 +1,7 @@
 // The end of a duel, when the survivors line up by height.
 import ./art/pencil_art { PencilArt, outline }
-import ./play { Setup }
+import ./play
+import ./rules/game { Setup }
 import ./rules/pencil as pencil_rules { Pencil }
 import ./rules/sharpening { new_length }
 import ./rules/standings

@@ -2,7 +2,8 @@
 import widgets/dialog { Dialog }
 import ./aiming
 import ./pieces { Pieces }
-import ./play { Setup }
+import ./play
+import ./rules/game { Setup }
 import ./rules/computer as computers { Level }
 import ./rules/desk { depth, width }
 import ./rules/duel { Duel }

@@ -1,21 +1,20 @@
 // The duel that's being played.
+import ./current
 import ./litter
-import ./rules/computer { Level, Search, Trial }
+import ./rules/computer { Search, Trial }
 import ./rules/desk { tick_seconds }
-import ./rules/duel as duels { Duel, Flick, PencilId }
-import ./rules/layout { Layout }
-import ./rules/pencil { Pencil, Side }
+import ./rules/duel as duels { Flick, PencilId }
+import ./rules/game { Setup }
+import ./rules/pencil { Pencil }
 import ./rules/sharpening { cost }
 import ./sound
 
 const trials_a_frame = 3
 
-// `computer` is none when two friends are playing. Otherwise the computer plays Blue.
-pub data Setup { layout: Layout = :maths, computer: Level? = Level.daydreamer, first: Side = :red }
-
-pub var setup = Setup {}
-pub var duel = Duel(@setup.layout, @setup.first)
-pub var duel_number = 1
+pub live setup = current.game.setup
+pub live duel = current.game.duel
+pub live duel_number = current.game.duel_number
+pub live is_thinking = current.game.is_computers_turn()
 
 // The pencils as they were before the latest flick.
 pub var earlier_pencils: List<Pencil> = []
@@ -24,15 +23,8 @@ pub var earlier_pencils: List<Pencil> = []
 pub var trials: List<Trial> = []
 pub var intention: Flick? = none
 
-pub live is_thinking = @setup.computer is not none
-  and @duel.turn == :blue
-  and not @duel.is_moving
-  and not @duel.is_over()
-
 pub fn start(chosen: Setup) {
-  @setup = chosen
-  @duel = Duel(chosen.layout, chosen.first)
-  @duel_number += 1
+  current.start(chosen)
   @earlier_pencils = []
   litter.sweep()
   forget_thoughts()
@@ -43,15 +35,19 @@ fn forget_thoughts() {
   @intention = none
 }
 
-pub fn can_pick(id: PencilId) -> Bool { not @is_thinking and @duel.can_flick(id) }
+pub fn can_pick(id: PencilId) -> Bool { current.game.can_pick(id) }
 
 pub fn flick_by_hand(flick: Flick) {
-  if can_pick(flick.pencil) { launch(flick) }
+  before = @duel.pencils
+  if current.flick_by_hand(flick) { announce(flick, before) }
 }
 
-fn launch(flick: Flick) {
+fn flick_by_computer(flick: Flick) {
   before = @duel.pencils
-  if not @duel.flick(flick) { return }
+  if current.flick_by_computer(flick) { announce(flick, before) }
+}
+
+fn announce(flick: Flick, before: [Pencil]) {
   @earlier_pencils = before
   litter.shave(before[flick.pencil], cost(flick.strength))
   sound.flick(cost(flick.strength))
@@ -61,7 +57,7 @@ fn count_on_desk() -> Int { @duel.pencils.count(pencil => pencil.is_on_desk()) }
 
 fn tick() {
   count_before = count_on_desk()
-  for knock in @duel.tick() {
+  for knock in current.tick() {
     litter.flash(knock)
     sound.knock(knock.speed)
   }
@@ -110,5 +106,5 @@ task think {
   @intention = flick
   await sleep(900ms)
   forget_thoughts()
-  launch(flick)
+  flick_by_computer(flick)
 }

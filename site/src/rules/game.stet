@@ -1,0 +1,91 @@
+// The duel that's really being played, and who is playing it. The computer and the aiming outlines
+// try flicks on copies of the duel, but there's no way to put one of those back in its place.
+import ./computer { Level }
+import ./desk { Knock }
+import ./duel { Duel, Flick, PencilId, nothing_comes_back }
+import ./layout { Layout }
+import ./pencil { Side }
+import ./sharpening { cost }
+
+// `computer` is none when two friends are playing. Otherwise the computer plays Blue.
+pub data Setup { layout: Layout = :maths, computer: Level? = Level.daydreamer, first: Side = :red }
+
+pub type Game {
+  pub readonly setup: Setup,
+  pub readonly duel: Duel,
+  pub readonly duel_number: Int = 1,
+}
+  claim every method { is_fair_step(old self, self) }
+  claim every method except [start] { nothing_comes_back(old @duel, @duel) }
+
+// A duel changes only by an allowed flick, by its sliding, or by starting a new one.
+pub spec fn is_fair_step(before: Game, after: Game) -> Bool {
+  identical(after, before)
+    or has_flicked(before, after)
+    or has_slid(before, after)
+    or has_restarted(before, after)
+}
+
+spec fn has_flicked(before: Game, after: Game) -> Bool {
+  any Duel.flick(flicked, flick) returned true {
+    is_paid_for = every id, was in before.duel.pencils {
+      paid = was.length - flicked.pencils[id].length
+      paid == if id == flick.pencil { cost(flick.strength) } else { 0 }
+    }
+
+    before.duel.allows(flick) and is_paid_for and identical(after, Game { ..before, duel: flicked })
+  }
+}
+
+spec fn has_slid(before: Game, after: Game) -> Bool {
+  any Duel.tick(slid) returned _ {
+    is_free = every id, was in before.duel.pencils { slid.pencils[id].length == was.length }
+    before.duel.is_moving and is_free and identical(after, Game { ..before, duel: slid })
+  }
+}
+
+spec fn has_restarted(before: Game, after: Game) -> Bool {
+  after.duel_number == before.duel_number + 1
+    and identical(after.duel, Duel(after.setup.layout, after.setup.first))
+}
+
+spec fn is_computers_pencil(game: Game, id: PencilId) -> Bool {
+  game.setup.computer is not none and game.duel.pencils[id].side == :blue
+}
+
+pub fn Game.new(setup: Setup) -> Game { Game { setup, duel: Duel(setup.layout, setup.first) } }
+
+pub fn Game.start(edit self, setup: Setup) {
+  claim @setup == setup and has_restarted(old self, self)
+
+  @setup = setup
+  @duel = Duel(setup.layout, setup.first)
+  @duel_number += 1
+}
+
+pub fn Game.is_computers_turn(self) -> Bool {
+  @setup.computer is not none
+    and @duel.turn == :blue
+    and not @duel.is_moving
+    and not @duel.is_over()
+}
+
+pub fn Game.can_pick(self, id: PencilId) -> Bool {
+  not @is_computers_turn() and @duel.can_flick(id)
+}
+
+pub fn Game.flick_by_hand(edit self, flick: Flick) -> Bool {
+  claim result == (old @duel.allows(flick) and not is_computers_pencil(old self, flick.pencil))
+  claim if result { has_flicked(old self, self) } else { identical(self, old self) }
+
+  @can_pick(flick.pencil) and @duel.flick(flick)
+}
+
+pub fn Game.flick_by_computer(edit self, flick: Flick) -> Bool {
+  claim result == (old @duel.allows(flick) and is_computers_pencil(old self, flick.pencil))
+  claim if result { has_flicked(old self, self) } else { identical(self, old self) }
+
+  @is_computers_turn() and @duel.flick(flick)
+}
+
+pub fn Game.tick(edit self) -> List<Knock> { @duel.tick() }
