@@ -6,7 +6,8 @@ import ./news { News }
 import ./notebook { Notebook }
 import ./play
 import ./rule_book { RuleBook }
-import ./rules/game { Game }
+import ./rules/computer { Search }
+import ./rules/game as games { Game, is_full_search }
 import ./sound { SoundSwitch }
 import ./stage { Stage }
 
@@ -14,6 +15,13 @@ import ./stage { Stage }
 // and only the task that follows the frames makes anything slide.
 claim never uses Game.start except [NewDuel, ClassPhoto]
 claim never uses Game.tick except [play.slide]
+
+// The computer plays only what it has chosen from all the trials that its level promises.
+claim before Game.flick_by_computer(_, flick) {
+  any Game.new_search(game, _) returned some(_) {
+    any Search.choice(search) returned chosen { chosen == flick and is_full_search(search, game) }
+  }
+}
 
 view Page() {
   var is_setting_up = false

@@ -1,7 +1,7 @@
 // The duel that's being played.
 import ./current
 import ./litter
-import ./rules/computer { Search, Trial }
+import ./rules/computer { Trial }
 import ./rules/desk { tick_seconds }
 import ./rules/duel as duels { Flick, PencilId }
 import ./rules/game { Setup }
@@ -91,10 +91,9 @@ task think {
   run while @is_thinking
   restart on @duel_number
 
-  level = @setup.computer else return
-  var search = Search(@duel, Random.below(1_000_000_000))
+  var search = current.game.new_search(Random.below(1_000_000_000)) else return
   await sleep(500ms)
-  for count in 1..=level.trial_count {
+  for count in 1..=search.level.trial_count {
     search.try_another()
     @trials = search.trials
     if count % trials_a_frame == 0 { _ = await Window.next_frame() }

@@ -1,5 +1,5 @@
 import test_tabs { becomes_true, css, open_tab, wait }
-import ./helpers { flick, lengths, news, start_duel, wait_for_rest }
+import ./helpers { flick, lengths, news, start_duel, two_friends, wait_for_rest }
 
 with test_tabs
 
@@ -17,6 +17,20 @@ test "the computer shows its trials and its price, pays that, and hands the turn
   expect tab.texts(css(".blue .total")) == ["{450 - (price.to_int() else panic("no price"))} mm"]
   wait_for_rest(tab)
   expect news(tab)[0] == "Red to flick" and tab.count(css(".trial, .tag")) == 0
+}
+
+test "each level tries as many flicks as the dialog promises" {
+  set_time_limit(120s)
+  (level, promised) = each(("Daydreamer", 4), ("Classmate", 20), ("Prefect", 200))
+  tab = two_friends()
+  tab.click("New duel")
+  expect tab.texts(css("[aria-label={level}] ~ span")) == ["The computer tries {promised} flicks"]
+  tab.click(level)
+  tab.click("Start")
+  flick(tab, "Red 2B", 30)
+  expect becomes_true(5s, () => tab.count(css(".trial")) == promised)
+  expect becomes_true(1s, () => tab.count(css(".trial")) != promised)
+  expect tab.count(css(".trial")) == 0 and tab.count(css(".tag")) == 1
 }
 
 test "a new duel drops whatever the computer was in the middle of" {

@@ -19,12 +19,25 @@ pub table Level | title: Str   | trial_count: Int {
   prefect       | "Prefect"    | 200
 }
 
+claim Level.all.map(level => level.trial_count) == [4, 20, 200]
+
 pub data Trial { flick: Flick, score: Int }
 
-pub type Search { pub readonly duel: Duel, pub readonly trials: List<Trial> = [], rng: Rng }
+pub type Search {
+  pub readonly duel: Duel,
+  pub readonly level: Level,
+  pub readonly trials: List<Trial> = [],
+  rng: Rng,
+}
   claim every trial in @trials { @duel.allows(trial.flick) }
+  // Trying a flick costs nothing, and no trial is forgotten.
+  claim every method {
+    identical(@duel, old @duel) and @level == old @level and @trials.starts_with(old @trials)
+  }
 
-pub fn Search.new(take duel: Duel, seed: Int) -> Search { Search { duel, rng: random.new(seed) } }
+pub fn Search.new(take duel: Duel, level: Level, seed: Int) -> Search {
+  Search { duel, level, rng: random.new(seed) }
+}
 
 pub fn Search.try_another(edit self) {
   // While there's a turn to play, the computer is never left without a flick.

@@ -1,7 +1,7 @@
 import ./layout { Layout }
 
 fn searched(duel: Duel, level: Level, seed: Int) -> Search {
-  var search = Search(duel, seed)
+  var search = Search(duel, level, seed)
   for _ in 0..level.trial_count { search.try_another() }
   search
 }

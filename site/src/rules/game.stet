@@ -1,6 +1,6 @@
 // The duel that's really being played, and who is playing it. The computer and the aiming outlines
 // try flicks on copies of the duel, but there's no way to put one of those back in its place.
-import ./computer { Level }
+import ./computer { Level, Search }
 import ./desk { Knock }
 import ./duel { Duel, Flick, PencilId, nothing_comes_back }
 import ./layout { Layout }
@@ -79,6 +79,22 @@ pub fn Game.flick_by_hand(edit self, flick: Flick) -> Bool {
   claim if result { has_flicked(old self, self) } else { identical(self, old self) }
 
   @can_pick(flick.pencil) and @duel.flick(flick)
+}
+
+pub fn Game.new_search(self, seed: Int) -> Search? {
+  claim (result is not none) == @is_computers_turn()
+  claim if result is some(search) {
+    identical(search.duel, @duel) and search.level == @setup.computer and search.trials.is_empty()
+  }
+
+  if not @is_computers_turn() { return none }
+  Search(@duel, try @setup.computer, seed)
+}
+
+pub spec fn is_full_search(search: Search, game: Game) -> Bool {
+  identical(search.duel, game.duel)
+    and game.setup.computer is some(level)
+    and search.trials.size == level.trial_count
 }
 
 pub fn Game.flick_by_computer(edit self, flick: Flick) -> Bool {
