@@ -58,7 +58,7 @@ pub view PencilArt(pencil: Pencil) {
         {pencil.grade.stamp}
       </text>
     }
-    <circle r="2.3" fill="white"/>
+    <circle class="balance-point" r="2.3" fill="white"/>
     <circle r="0.9" fill="#2d2b30"/>
   </g>
 }
