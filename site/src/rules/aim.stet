@@ -1,7 +1,7 @@
 // Turning what a player does into a flick.
 import ./duel { Duel, Flick, Heading, PencilId, heading_of, pencil_count }
 import ./pencil { Pencil, Spot }
-import ./sharpening { free_strength, full_strength, strength_limit }
+import ./sharpening { cost, free_strength, full_strength, strength_limit }
 import ./vector { Vector }
 
 // A pull counts from this far out, so that a tap, or a pull that's taken back, flicks nothing. Each
@@ -13,6 +13,9 @@ pub const slack = 12.0
 pub type Swerve = Int where -180 <= it < 180
 
 pub fn nearest_rival(duel: Duel, id: PencilId) -> Pencil? {
+  claim if result is some(rival) { rival.side != duel.pencils[id].side and rival.is_on_desk() }
+  claim if duel.can_flick(id) { result is not none }
+
   own = duel.pencils[id]
   rivals = duel.pencils.filter(other => other.side != own.side and other.is_on_desk())
   rivals.min_by(rival => (rival.motion.center - own.motion.center).length())
@@ -40,6 +43,8 @@ pub fn with_strength(duel: Duel, flick: Flick, strength: Int) -> Flick {
 
 // Where the sliders start: the hardest free flick, straight at the nearest rival.
 pub fn suggestion(duel: Duel, id: PencilId, spot: Spot) -> Flick {
+  claim if duel.can_flick(id) { duel.allows(result) and cost(result.strength) == 0 }
+
   Flick { pencil: id, spot, heading: bearing(duel, id), strength: free_strength }
 }
 

@@ -27,6 +27,12 @@ test "the computer picks its best trial, and the real flick turns out just as th
   expect score(duel, :blue) == search.trials.map(trial => trial.score).max()
 }
 
+test "the computer tries all its pencils, and strengths right up to a player's limit" {
+  trials = searched(Duel(:maths, :blue), :prefect, 3).trials
+  expect trials.map(trial => Int(trial.flick.strength)).max() == 100
+  expect Set.of(trials.map(trial => trial.flick.pencil)).size == 3
+}
+
 test "the prefect beats the daydreamer on every desk, even going second" (layout: Layout) {
   set_time_limit(120s)
   expect standings.winner(played_out(layout, :daydreamer, :prefect, 1).pencils) == Side.blue

@@ -19,7 +19,7 @@ fn Duel.watch(edit self) {
     expect deepest_overlap(@bodies()) < 0.1
   }
 
-  expect not @is_moving
+  expect not @is_moving and not @bodies().any(body => desk.is_sliding(body.motion))
   expect @bodies().all(body => body.motion.center.length() < 400.0)
   expect @clutter.filter(thing => thing.kind.mass is none) == heavy
 }
@@ -50,6 +50,14 @@ test "a hard flick shortens just its own pencil, and then the turn passes" {
   duel.settle()
   expect duel.pencils.map(pencil => Int(pencil.length)) == [150, 138, 150, 150, 150, 150]
   expect duel.turn == :blue and duel.flicks_left == 23
+}
+
+test "the end that's struck leads the way" {
+  // Red's HB lies across the desk, so its ends start level.
+  spot: Spot = each(-100, 100)
+  var duel = Duel(:maths, :red)
+  duel.play(Flick { pencil: 1, spot, heading: 0, strength: 15 })
+  expect duel.pencils[1].point_at(spot).x > -180.0 > duel.pencils[1].point_at(-spot).x
 }
 
 test "neither a rival's pencil nor a fallen one can be flicked" {
