@@ -31,6 +31,18 @@ test "pulling back and letting go flicks the other way, at the price on the tag"
   expect -38.2 <= (x.to_float() else panic("x isn't a number")) <= -37.5
 }
 
+test "a slanting pull aims the opposite way, however the desk is turned" {
+  // Each is 40 mm back toward Red's end of the desk, and 30 mm to Red's left.
+  (width, height, from, to) =
+    each((1280, 800, (-180.0, 0.0), (-220.0, -30.0)), (390, 800, (0.0, 180.0), (-30.0, 220.0)))
+  tab = two_friends()
+  tab.resize(width, height)
+  tab.point_at(desk(), from.0, from.1)
+  tab.pointer_down()
+  tab.point_at(desk(), to.0, to.1)
+  expect readings(tab) == ["the middle", "37° right of HB", "38 of 100"]
+}
+
 test "the press chooses where the pencil is struck, and a click only picks it" {
   tab = two_friends()
   tab.point_at(desk(), -176.0, -74.0)
@@ -52,6 +64,13 @@ test "Escape calls off a pull" {
   tab = mid_pull()
   tab.press("escape")
   tab.point_at(desk(), -250.0, 0.0)
+  tab.pointer_up()
+  expect is_unplayed(tab)
+}
+
+test "a pull is called off if the window changes size under it" {
+  tab = mid_pull()
+  tab.resize(900, 600)
   tab.pointer_up()
   expect is_unplayed(tab)
 }

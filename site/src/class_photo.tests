@@ -1,5 +1,5 @@
 import test_tabs { BrowserTab, becomes_true, css, open_tab, wait }
-import ./helpers { flick, lengths, news, two_friends }
+import ./helpers { flick, lengths, news, start_duel, two_friends }
 
 with test_tabs
 
@@ -54,6 +54,7 @@ test "a duel in which nothing happens is a draw" {
 
 test "a side with no pencils has lost, and a rematch has new ones and the other side first" {
   tab = two_friends()
+  start_duel(tab, "A friend", desk: "Wet lunch")
   for grade in ["2B", "HB", "2H"] {
     flick(tab, "Red HB", 1)
     flick(tab, "Blue {grade}", 60, swerve: -180)
@@ -63,6 +64,7 @@ test "a side with no pencils has lost, and a rematch has new ones and the other 
   expect tab.is_disabled("Red HB")
   tab.click("Rematch, with Blue first")
   expect news(tab)[0] == "Blue to flick" and tab.count(css(".photo, .fallen")) == 0
+  expect tab.count(css("[data-piece=apple]")) == 2
   expect lengths(tab) == "150 mm, 150 mm, 150 mm, 150 mm, 150 mm, 150 mm"
 }
 
