@@ -21,6 +21,7 @@ You can also pick a pencil in the notebook and set three sliders, which works fr
 - A flick of strength 30 or less is free. Above that it costs whole millimeters, up to 40 mm at strength 100. Length never comes back.
 - A pencil is sharpened as it's flicked, and keeps its balance point. It can't go below 30 mm, so it can flick only as hard as it can pay for.
 - A pencil falls only when its balance point leaves the desk, however much overhangs.
+- Pencils and clutter are solid, and push each other aside however tightly they're crowded.
 - The computer tries 4, 20 or 200 flicks, by its level, and plays the best. They have the same costs and strength limit as yours. Unlike you, it sees each trial through to its end.
 - A side with no pencils loses. Otherwise the bell rings after 12 flicks each, and the side with more pencils wins. Total length settles a tie, and if that's level too, or the desk is bare, it's a draw.
 
@@ -30,19 +31,33 @@ The figures, the bell and the tie-break aren't in SPEC.md, and were chosen here.
 
 These hold for every input to the code in site/src/rules.
 
-- **Cost.** A flick is free exactly when its strength is 30 or less. A harder one is never cheaper, and above 30, five more strength always costs more.
-- **Length.** A flick takes exactly its cost from the pencil that's flicked, and nothing from any other. Sliding changes no length. Lengths are whole numbers, and no flick leaves one under 30 mm.
-- **Turns.** A flick is accepted exactly when the last one has ended, the duel isn't over, and the pencil is on the desk, belongs to the side to play and can pay. A refused flick changes nothing, and an accepted one brings the bell one nearer.
+- **Cost.** A flick is free exactly when its strength is 30 or less, and full strength costs 40 mm. A harder one is never cheaper, and above 30, five more strength always costs more.
+- **Length.** Each side starts with three pencils of 150 mm on the desk. A flick takes exactly its cost from the pencil that's flicked, and nothing from any other. Sliding changes no length. Lengths are whole numbers, and no flick leaves one under 30 mm. No method of a duel can lengthen a pencil, even one that's added later.
+- **Turns.** A flick is accepted exactly when the last one has ended, the duel isn't over, and the pencil is on the desk, belongs to the side to play and can pay. A refused flick changes nothing, and an accepted one brings the bell one nearer. The turn passes when a flick ends, and never while a pencil is sliding.
 - **Falling.** Whether a pencil is on the desk depends on its balance point alone. Sharpening moves no balance point, and a fallen pencil never comes back.
 - **The computer.** Each of its trials is a flick that a player would be allowed. Whenever there's a turn to play, each try gives a trial, and it chooses one with the highest score.
-- **The end.** The lineup is exactly the pencils on the desk, tallest first. The winner is the side with more of them, or else with more length.
+- **The end.** A duel is over exactly when no flick is under way, and either 24 have been played or a side has no pencils. The lineup is exactly the pencils on the desk, tallest first. The winner is the side with more of them, or else with more length, and is never a side that has none.
+
+These hold for every handler and task on the page, including any that's added later.
+
+- **A duel changes only by an allowed flick, by its sliding, or by starting a new one.** So length never comes back on the page either. Only the New duel dialog and the result card can start one.
+- **A person can't flick the computer's pencils,** and the computer can't flick a person's.
+- **The computer plays only its choice from exactly 4, 20 or 200 trials,** by its level, of the duel as it stood when it began to think.
+
+### Where the proofs stop
+
+- The game's var is in site/src/current.stet, and no other file can assign to it. Each of that file's four functions is proved to play fair, and package.stet refuses a call to any other. A task that was added to that file could go around them, so put none there.
+- The proofs about the page assume that vars and tasks behave as Stet's experimental model says.
+- They're about calls that return. None says that a flick comes to rest, that the computer gets round to playing, or that nothing panics.
+- None says where a pencil slides to, how a trial is scored, or what's drawn.
 
 ## What's only tested
 
-- **The physics:** sliding, spinning and bouncing, that a stub is smaller and is shoved further, that pencils don't pass through each other, and that a flick comes to rest.
-- **The computer's judgment,** and that its real flick turns out as its trial did.
+- **The physics:** sliding, spinning and bouncing, and that a stub is smaller and is shoved further. Generated flicks, from the opening and from heaps of pencils, have to end within four seconds, with nothing as much as 0.1 mm inside anything else after any tick. The code gives a jam 100 passes to come apart and then carries on, so that isn't a guarantee.
+- **The computer's judgment,** that it uses its full strength, that its real flick turns out as its trial did, and that a new duel drops what it was thinking.
 - **The starting desks and the aiming outlines.**
-- **The page:** the mouse, touch and keyboard, interrupted pulls, that nobody can play the computer's turn, and the figures, sentences and drawings that it shows.
+- **The edge that's drawn.** On a wide screen and on a phone, a pencil falls within a millimeter of where its dot crosses each of the four edges.
+- **The rest of the page:** the mouse, touch and keyboard, interrupted pulls, and the figures, sentences and drawings that it shows.
 
 The tests run the sounds, but nobody has listened to them. The CSS animations have no tests.
 
@@ -51,8 +66,8 @@ The tests run the sounds, but nobody has listened to them. The CSS animations ha
 | In site/src | |
 |-|-|
 | rules/ | The game, with no vars or views. Begin with duel.stet. |
-| play.stet, aiming.stet | The state: the duel in progress, and the flick that's being lined up. |
+| current.stet, play.stet, aiming.stet | The state: the game in progress, the tasks that move it on, and the flick that's being lined up. |
 | art/ | The drawings of the desk, the pencils and the clutter. |
-| The rest | The views, from app.stet down, with their styles beside them. |
+| The rest | The views, from app.stet down, with their styles beside them. The claims about the whole page are in app.stet. |
 
 The dialogs are Stet's widgets/dialog, and the page uses Stet's icons and look. It leaves out widgets/shortcuts, since its one shortcut is Escape, and its other keys are those of the browser's own buttons and sliders.
