@@ -41,7 +41,7 @@ These hold for every input to the code in site/src/rules.
 These hold for every handler and task on the page, including any that's added later.
 
 - **A duel changes only by an allowed flick, by its sliding, or by starting a new one.** So length never comes back on the page either. Only the New duel dialog and the result card can start one.
-- **A person can't flick the computer's pencils,** and the computer can't flick a person's.
+- **A flick by hand is refused for the computer's pencils,** and the computer's flick for a person's. Any other flick that the rules allow is accepted.
 - **The computer plays only its choice from exactly 4, 20 or 200 trials,** by its level, of the duel as it stood when it began to think.
 
 ### Where the proofs stop
