@@ -150,3 +150,11 @@ test "a pencil that's nudged slowly against a second doesn't sink into it" {
   expect duel.flick(Flick { pencil: 3, spot: 22, heading: 30, strength: 34 })
   duel.watch()
 }
+
+test "a pencil that's turned between an apple and the pencil case sinks into neither" {
+  var duel = Duel(:lunch, :red)
+  duel.pencils[1].length = 124
+  duel.pencils[1].motion = resting(-30.507, 77.911, 1.56295)
+  expect duel.flick(Flick { pencil: 1, spot: 69, heading: 198, strength: 14 })
+  duel.watch()
+}
