@@ -43,6 +43,23 @@ fn crowded(layout: Layout, middle: Vector, edit rng: Rng) -> Duel {
   duel
 }
 
+// Stands Red's HB with one end against an apple, and swings it until the other just clears the
+// pencil case. Those two are 118.6 mm apart, and neither gives way.
+fn wedged(edit rng: Rng) -> Duel {
+  var duel = Duel(:lunch, :red)
+  duel.pencils[1].length = rng.between(119, 135)
+  across = F64(-65).to_radians()
+  end = Vector { x: -60.0, y: 168.0 } + Vector.at_angle(across + rng.normal() * 0.05) * 39.6
+  swing = if rng.below(2) == 0 { 0.01 } else { -0.01 }
+  var angle = across
+  loop {
+    center = end + Vector.at_angle(angle) * duel.pencils[1].half_spine()
+    duel.pencils[1].motion = Motion { center, angle }
+    if deepest_overlap(duel.bodies()) == 0.0 { return duel }
+    angle += swing
+  }
+}
+
 test "a hard flick shortens just its own pencil, and then the turn passes" {
   var duel = Duel(:maths, :red)
   expect duel.flick(Flick { pencil: 1, spot: 0, heading: 0, strength: 60 })
@@ -120,6 +137,21 @@ test "the same holds where the pencils are crowded together" (layout: Layout, se
       spot: rng.between(-100, 100),
       heading: rng.below(360),
       strength,
+    })
+
+    duel.watch()
+  }
+}
+
+test "the same holds for a pencil that's wedged at both ends" (seed: Int) {
+  var rng = random.new(seed)
+  for _ in 0..5 {
+    var duel = wedged(edit rng)
+    expect duel.flick(Flick {
+      pencil: 1,
+      spot: rng.between(-100, 100),
+      heading: rng.below(360),
+      strength: rng.between(1, 50),
     })
 
     duel.watch()
