@@ -53,7 +53,7 @@ These hold for every handler and task on the page, including any that's added la
 
 ## What's only tested
 
-- **The physics:** sliding, spinning and bouncing, and that a stub is smaller and is shoved further. Generated flicks, from the opening and from heaps of pencils, have to end within four seconds, with nothing as much as 0.1 mm inside anything else after any tick. The code gives a jam 100 passes to come apart and then carries on, so that isn't a guarantee.
+- **The physics:** sliding, spinning and bouncing, and that a stub is smaller and is shoved further. Generated flicks, from the opening, from heaps of pencils and of a pencil that's wedged at both ends, have to end within four seconds, with nothing as much as 0.1 mm inside anything else after any tick. The code gives a jam 5,000 passes to come apart and then carries on, so that isn't a guarantee.
 - **The computer's judgment,** that it uses its full strength, that its real flick turns out as its trial did, and that a new duel drops what it was thinking.
 - **The starting desks and the aiming outlines.**
 - **The edge that's drawn.** On a wide screen and on a phone, a pencil falls within a millimeter of where its dot crosses each of the four edges.
