@@ -7,8 +7,12 @@ import ./play
 import ./rules/aim { slack }
 import ./rules/duel { Flick, pencil_count }
 import ./rules/forecast as forecasts { forecast }
+import ./rules/pencil as pencils { Pencil }
 import ./rules/sharpening { cost, free_strength, strength_limit }
+import ./rules/vector { Vector }
 import ./words
+
+const tag_size = Vector { x: 58.0, y: 20.0 }
 
 // A glow under each pencil that can be picked.
 pub view Halos() {
@@ -82,7 +86,7 @@ pub view Guide(flick: Flick, camera: Camera) {
     }
     if not aiming.is_slack {
       <Arrow flick={flick}/>
-      <PriceTag flick={flick} camera={camera}/>
+      <PriceTag pencil={@pencil} flick={flick} camera={camera}/>
     }
     <circle class="spot" r="4"/>
   </g>
@@ -98,20 +102,25 @@ view Arrow(flick: Flick) {
   </g>
 }
 
-// The tag stays upright, and sits beside the line of the flick, on the side that's nearer the
-// middle of the desk. There it's clear of the finger, the target and the edge of the screen.
-view PriceTag(flick: Flick, camera: Camera) {
-  live across = flick.direction().quarter_turned()
-  live offset = @across
-      * (if @across.dot(play.duel.pencils[flick.pencil].motion.center) > 0.0 {
-        -42.0
-      } else {
-        42.0
-      })
-    - flick.direction() * 30.0
+// The tag sits beside the line of the flick, on the side that's nearer the middle of the desk.
+// There it's clear of the finger and the target.
+fn tag_place(pencil: Pencil, flick: Flick) -> Vector {
+  across = flick.direction().quarter_turned()
+  inward = if across.dot(pencil.motion.center) > 0.0 { -across } else { across }
+  pencil.point_at(flick.spot) + inward * 42.0 - flick.direction() * 30.0
+}
+
+view PriceTag(pencil: Pencil, flick: Flick, camera: Camera) {
+  live offset = tag_place(pencil, flick) - pencil.point_at(flick.spot)
 
   <g class="tag" transform="translate({@offset.x} {@offset.y}) rotate({-camera.degrees})">
-    <rect x="-29" y="-10" width="58" height="20" rx="10"/>
+    <rect
+      x={-tag_size.x / 2.0}
+      y={-tag_size.y / 2.0}
+      width={tag_size.x}
+      height={tag_size.y}
+      rx="10"
+    />
     <text y="4.5">{words.price(flick.strength)}</text>
   </g>
 }
