@@ -2,6 +2,8 @@
 // bottom.
 import ./rules/vector { Vector }
 
+const label_margin = 2.0
+
 pub table Camera | width: F64 | height: F64 | degrees: Int {
   wide           | 760.0      | 540.0       | 0
   upright        | 510.0      | 740.0       | -90
@@ -17,4 +19,12 @@ pub fn Camera.point_under(self, event: PointerEvent) -> Vector {
   }
 
   if self == :upright { seen.quarter_turned() } else { seen }
+}
+
+// The nearest point to `middle` where a label of this size, upright on the screen, shows in full.
+pub fn Camera.kept_in_view(self, middle: Vector, size: Vector) -> Vector {
+  sideways = (@width - size.x) / 2.0 - label_margin
+  upward = (@height - size.y) / 2.0 - label_margin
+  (x, y) = if self == :upright { (upward, sideways) } else { (sideways, upward) }
+  Vector { x: middle.x.clamp(-x, x), y: middle.y.clamp(-y, y) }
 }

@@ -104,14 +104,15 @@ view Arrow(flick: Flick) {
 
 // The tag sits beside the line of the flick, on the side that's nearer the middle of the desk.
 // There it's clear of the finger and the target.
-fn tag_place(pencil: Pencil, flick: Flick) -> Vector {
+fn tag_place(pencil: Pencil, flick: Flick, camera: Camera) -> Vector {
   across = flick.direction().quarter_turned()
   inward = if across.dot(pencil.motion.center) > 0.0 { -across } else { across }
-  pencil.point_at(flick.spot) + inward * 42.0 - flick.direction() * 30.0
+  beside = pencil.point_at(flick.spot) + inward * 42.0 - flick.direction() * 30.0
+  camera.kept_in_view(beside, tag_size)
 }
 
 view PriceTag(pencil: Pencil, flick: Flick, camera: Camera) {
-  live offset = tag_place(pencil, flick) - pencil.point_at(flick.spot)
+  live offset = tag_place(pencil, flick, camera) - pencil.point_at(flick.spot)
 
   <g class="tag" transform="translate({@offset.x} {@offset.y}) rotate({-camera.degrees})">
     <rect

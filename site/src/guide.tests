@@ -13,7 +13,7 @@ test "the whole price tag is in the picture, for any flick from anywhere on the 
   aimed: Flick,
 ) {
   motion = Motion { center: Vector { x: F64(x), y: F64(y) }, angle: F64(degrees).to_radians() }
-  place = tag_place(Pencil { side: :red, grade: :soft, motion }, aimed)
+  place = tag_place(Pencil { side: :red, grade: :soft, motion }, aimed, camera)
   seen = Vector.at_angle(place.angle() + F64(camera.degrees).to_radians()) * place.length()
   expect seen.x.abs() + tag_size.x / 2.0 < camera.width / 2.0
   expect seen.y.abs() + tag_size.y / 2.0 < camera.height / 2.0
