@@ -136,3 +136,13 @@ test "the computer's pencils can't be pulled while it's thinking" {
   tab.pointer_up()
   expect tab.is_visible("23 flicks until the bell")
 }
+
+test "on a phone that's on its side, a tap that slips six pixels only picks the pencil" {
+  set_time_limit(120s)
+  tab = two_friends()
+  tab.resize(667, 320)
+  tab.finger_down(desk(), -180.0, 0.0)
+  tab.finger_move(desk(), -180.0, 15.0)
+  tab.finger_up()
+  expect is_unplayed(tab) and tab.is_visible("Flick")
+}
