@@ -146,3 +146,20 @@ test "on a phone that's on its side, a tap that slips six pixels only picks the 
   tab.finger_up()
   expect is_unplayed(tab) and tab.is_visible("Flick")
 }
+
+test "on any screen, a finger that lifts near where it landed flicks nothing, and a pull does" {
+  set_time_limit(240s)
+  (width, height) = each((568, 280), (844, 390), (320, 500), (390, 700), (1280, 800))
+  tab = two_friends()
+  tab.resize(width, height)
+  top = tab.bounding_box(css(".desk-top"))
+  pixel = 640.0 / max(top.width, top.height)
+  tab.click("Red HB")
+  for (furthest, last) in [(9.0, 9.0), (60.0, -9.0), (20.0, 20.0)] {
+    tab.finger_down(desk(), 0.0, 0.0)
+    tab.finger_move(desk(), furthest * pixel, 0.0)
+    tab.finger_move(desk(), 0.0, last * pixel)
+    tab.finger_up()
+    expect is_unplayed(tab) == (last.abs() < 10.0)
+  }
+}
