@@ -4,13 +4,18 @@ import ./rules/aim
 import ./rules/duel { Flick, PencilId }
 import ./rules/vector { Vector }
 
+// A pull counts from at least this many millimeters out, so that a tap, or a pull that's taken
+// back, flicks nothing.
+const least_slack = 12.0
+
 // `unpulled` is the draft as it was when the pull began.
-type Grip { pointer: Int, start: Vector, unpulled: Flick, is_pulled: Bool = false }
+type Grip { pointer: Int, start: Vector, slack: F64, unpulled: Flick, is_pulled: Bool = false }
 
 pub var draft: Flick? = none
 var grip: Grip? = none
 
 pub live is_gripping = @grip is not none
+pub live slack = @grip?.slack else least_slack
 
 // This is true while letting go would flick nothing.
 pub live is_slack = @grip?.is_pulled == false
@@ -45,19 +50,22 @@ pub fn shoot() {
 }
 
 // Once a pencil is picked, a pull can begin anywhere, since one at the screen's edge has no room.
-pub fn grab(pointer: Int, point: Vector, reach: F64) {
+// `wobble` is how far the pointer may slip without meaning to.
+pub fn grab(pointer: Int, point: Vector, reach: F64, wobble: F64) {
   if @is_gripping { return }
   if aim.pencil_near(play.duel, point, reach) is some(id) and play.can_pick(id) {
     @draft = aim.suggestion(play.duel, id, play.duel.pencils[id].spot_nearest(point))
   }
 
-  if @draft is some(unpulled) { @grip = Grip { pointer, start: point, unpulled } }
+  if @draft is some(unpulled) {
+    @grip = Grip { pointer, start: point, slack: max(wobble, least_slack), unpulled }
+  }
 }
 
 pub fn pull(pointer: Int, point: Vector) {
   held = @grip else return
   if held.pointer != pointer { return }
-  pulled = aim.pulled(play.duel, held.unpulled, point - held.start)
+  pulled = aim.pulled(play.duel, held.unpulled, point - held.start, held.slack)
   @draft = pulled else held.unpulled
   @grip = Grip { ..held, is_pulled: pulled is not none }
 }

@@ -4,7 +4,6 @@ import ./art/pencil_art { outline }
 import ./camera { Camera }
 import ./pieces { placement }
 import ./play
-import ./rules/aim { slack }
 import ./rules/duel { Flick, pencil_count }
 import ./rules/forecast as forecasts { forecast }
 import ./rules/pencil as pencils { Pencil }
@@ -81,8 +80,8 @@ pub view Guide(flick: Flick, camera: Camera) {
     transform="translate({@point.x.to_fixed(1)} {@point.y.to_fixed(1)})"
   >
     if aiming.is_gripping {
-      <circle class="range" r={slack + F64(free_strength)}/>
-      <circle class="range" r={slack + F64(strength_limit(@pencil.length))}/>
+      <circle class="range" r={aiming.slack + F64(free_strength)}/>
+      <circle class="range" r={aiming.slack + F64(strength_limit(@pencil.length))}/>
     }
     if not aiming.is_slack {
       <Arrow flick={flick}/>
@@ -93,7 +92,7 @@ pub view Guide(flick: Flick, camera: Camera) {
 }
 
 view Arrow(flick: Flick) {
-  live pull = slack + F64(flick.strength)
+  live pull = aiming.slack + F64(flick.strength)
 
   <g class="arrow" transform="rotate({flick.heading})">
     <path class="band" d="M0-4L{-@pull} 0L0 4"/>

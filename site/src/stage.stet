@@ -11,6 +11,9 @@ import ./play
 const mouse_reach = 16.0
 const finger_reach = 32.0
 
+// A finger slips just as far however small the desk is drawn.
+const finger_wobble_pixels = 10.0
+
 var camera = fitting_camera()
 
 // style.css changes the page's layout by the same query.
@@ -28,7 +31,8 @@ task follow_window {
 fn press(event: PointerEvent) {
   if event.button != 0 { return }
   reach = if event.touch { finger_reach } else { mouse_reach }
-  aiming.grab(event.id, @camera.point_under(event), reach)
+  wobble = if event.touch { finger_wobble_pixels * @camera.width / event.width } else { 0.0 }
+  aiming.grab(event.id, @camera.point_under(event), reach, wobble)
 }
 
 pub view Stage() {

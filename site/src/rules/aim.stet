@@ -4,10 +4,6 @@ import ./pencil { Pencil, Spot }
 import ./sharpening { cost, free_strength, full_strength, strength_limit }
 import ./vector { Vector }
 
-// A pull counts from this far out, so that a tap, or a pull that's taken back, flicks nothing. Each
-// millimeter beyond it adds one to the strength.
-pub const slack = 12.0
-
 // Degrees clockwise from the line to the nearest rival. Unlike a heading, this means the same to
 // both players, however the desk is turned on the screen.
 pub type Swerve = Int where -180 <= it < 180
@@ -60,8 +56,9 @@ pub fn pencil_near(duel: Duel, point: Vector, reach: F64) -> PencilId? {
   nearest
 }
 
-// A pencil goes the opposite way to the pull, as from a catapult.
-pub fn pulled(duel: Duel, flick: Flick, pull: Vector) -> Flick? {
+// A pencil goes the opposite way to the pull, as from a catapult. Each millimeter beyond `slack` adds
+// one to the strength.
+pub fn pulled(duel: Duel, flick: Flick, pull: Vector, slack: F64) -> Flick? {
   if pull.length() <= slack { return none }
   strength = (pull.length() - slack).round().to_int_clamped(1, full_strength)
   with_strength(duel, Flick { ..flick, heading: heading_of(-pull) }, strength)
