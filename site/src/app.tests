@@ -1,4 +1,4 @@
-import test_tabs { css, open_tab }
+import test_tabs { css, open_tab, role, wait }
 import ./helpers { flick, placement_of }
 
 with test_tabs
@@ -36,4 +36,12 @@ test "the pull is demonstrated until the first flick" {
 test "clicking and typing at random breaks nothing" {
   set_time_limit(120s)
   open_tab("/").run_random_steps(60)
+}
+
+test "the keyboard can find out what each icon is for" {
+  (previous, name) = each(("New duel", "Rules"), ("Rules", "Sound"))
+  tab = open_tab("/")
+  tab.press_in(previous, "tab")
+  wait(1s)
+  expect tab.texts(role(:tooltip)) == [name]
 }
