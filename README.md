@@ -70,4 +70,4 @@ The tests run the sounds, but nobody has listened to them. The CSS animations ha
 | art/ | The drawings of the desk, the pencils and the clutter. |
 | The rest | The views, from app.stet down, with their styles beside them. The claims about the whole page are in app.stet. |
 
-The dialogs are Stet's widgets/dialog, and the page uses Stet's icons and look. It leaves out widgets/shortcuts, since its one shortcut is Escape, and its other keys are those of the browser's own buttons and sliders.
+The dialogs and tooltips are Stet's widgets, and the page uses Stet's icons and look. It leaves out widgets/shortcuts, since its one shortcut is Escape, and its other keys are those of the browser's own buttons and sliders.

@@ -1,4 +1,5 @@
 import icons { Icon }
+import widgets/tooltips { Tooltips }
 import ./aiming
 import ./class_photo { ClassPhoto }
 import ./new_duel { NewDuel }
@@ -31,7 +32,7 @@ view Page() {
     <header class="masthead">
       <h1><small>"The Shrinking"</small>" Pencil Duel"</h1>
       <button on.click={@is_setting_up = true}>"New duel"</button>
-      <button class="icon" aria-label="Rules" title="Rules" on.click={@is_reading_rules = true}>
+      <button class="icon" aria-label="Rules" data-tip="Rules" on.click={@is_reading_rules = true}>
         <Icon name={icons.book_open}/>
       </button>
       <SoundSwitch/>
@@ -42,5 +43,6 @@ view Page() {
     <Notebook/>
     if @is_setting_up { <NewDuel on.close={@is_setting_up = false}/> }
     if @is_reading_rules { <RuleBook on.close={@is_reading_rules = false}/> }
+    <Tooltips/>
   </main>
 }

@@ -66,7 +66,7 @@ pub view SoundSwitch() {
   <button
     class="icon"
     aria-label="Sound"
-    title="Sound"
+    data-tip="Sound"
     aria-pressed={@is_on.value}
     on.click={@is_on.set(not @is_on.value)}
   >
