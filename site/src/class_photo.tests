@@ -83,3 +83,16 @@ test "the computer plays a duel to its end, and opens the rematch" {
   expect becomes_true(10s, () => news(tab)[0] == "Red to flick")
   expect tab.is_visible("23 flicks until the bell")
 }
+
+test "on a phone, the result is on the screen after a duel that's played with the sliders" {
+  set_time_limit(120s)
+  tab = two_friends()
+  tab.resize(390, 700)
+  tab.set_frame_rate(10)
+  for grade in ["2B", "HB", "2H"] {
+    flick(tab, "Red HB", 1)
+    flick(tab, "Blue {grade}", 60, swerve: -180)
+  }
+
+  expect result_of(tab)[0] == "Red wins!" and tab.bounding_box(css(".photo")).y >= 0.0
+}

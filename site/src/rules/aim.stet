@@ -56,8 +56,8 @@ pub fn pencil_near(duel: Duel, point: Vector, reach: F64) -> PencilId? {
   nearest
 }
 
-// A pencil goes the opposite way to the pull, as from a catapult. Each millimeter beyond `slack` adds
-// one to the strength.
+// A pencil goes the opposite way to the pull, as from a catapult. Each millimeter beyond `slack`
+// adds one to the strength.
 pub fn pulled(duel: Duel, flick: Flick, pull: Vector, slack: F64) -> Flick? {
   if pull.length() <= slack { return none }
   strength = (pull.length() - slack).round().to_int_clamped(1, full_strength)

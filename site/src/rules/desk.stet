@@ -13,8 +13,8 @@ const longest_stride = 2.0
 const quietest_knock = 40.0
 
 // An overlap this shallow can't be seen, so it isn't worth another pass. The limit on passes keeps
-// a jam from stalling the page. It's high because a pencil that's wedged at both ends is pushed back
-// and forth, and works its way out by only a little each time.
+// a jam from stalling the page. It's high because a pencil that's wedged at both ends is pushed
+// back and forth, and works its way out by only a little each time.
 const slight_overlap = 0.01
 const most_passes = 5000
 
