@@ -1,5 +1,5 @@
 // These measure the picture on the screen, so they also cover the camera and the style sheets.
-import test_tabs { BrowserTab, css }
+import test_tabs { BrowserTab, css, wait }
 import ./helpers { start_duel, two_friends, wait_for_rest }
 import ./rules/vector { Vector }
 
@@ -67,4 +67,32 @@ test "pencils and clutter are drawn at their real sizes, with a pencil's dot in 
   expect (dot_of(tab, "Red HB") - middle).length() / millimeter < 0.5
   [apple, _] = tab.bounding_boxes(css("[data-piece=apple] > g")) else panic("there are two apples")
   expect (apple.width / millimeter).is_near(68.0, 0.5)
+}
+
+fn is_in_view(tab: BrowserTab, selector: Str, height: Int) -> Bool {
+  tab.bounding_boxes(css(selector))
+    .all(box => box.y > -1.0 and box.y + box.height < F64(height + 1))
+}
+
+test "on any screen, the desk and the sliders are in view together, and then the result is" {
+  set_time_limit(240s)
+  (width, height) = each((320, 500), (390, 700), (960, 1000), (667, 320))
+  tab = two_friends()
+  tab.resize(width, height)
+  tab.set_frame_rate(10)
+  for name in ["Red 2B", "Blue 2H", "Red HB", "Blue HB", "Red 2H"] {
+    tab.press_in(name, "enter")
+    expect is_in_view(tab, ".desk-top, .controls form", height)
+    tab.press("home")
+    tab.press("tab")
+    tab.press("end")
+    tab.press("enter")
+    wait_for_rest(tab)
+    expect is_in_view(tab, ".desk-top", height)
+  }
+
+  wait(2s)
+  expect is_in_view(tab, ".photo > *", height)
+  tab.press("enter")
+  expect is_in_view(tab, ".desk-top", height) and tab.is_visible("Blue to flick")
 }
