@@ -110,8 +110,9 @@ dialog h2 { font-size: 1.7rem }
 }
 
 @media (orientation: portrait) {
+  /* The desk leaves room for the sliders below it. */
   main {
-    grid-template: "masthead" "news" "stage" min(145vw, 100svh - 9rem) "notebook" / minmax(0, 1fr);
+    grid-template: "masthead" "news" "stage" min(145vw, 100svh - 12.5rem) "notebook" / minmax(0, 1fr);
     height: auto;
     min-height: 100dvh;
     padding: 0.5rem 0;

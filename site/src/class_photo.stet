@@ -19,6 +19,7 @@ pub view ClassPhoto(pencils: [Pencil]) {
   task pause {
     await sleep(1200ms)
     @is_ready = true
+    Window.scroll_into_view("stage")
   }
 
   if @is_ready {

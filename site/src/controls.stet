@@ -7,7 +7,7 @@ import ./rules/sharpening { cost, strength_limit }
 import ./words
 
 pub view Controls() {
-  <section class="controls" aria-label="Your flick">
+  <section class="controls" id="controls" aria-label="Your flick">
     if aiming.draft is some(flick) {
       <Sliders key={flick.pencil} flick={flick}/>
     } else {

@@ -37,6 +37,14 @@ view Team(side: Side) {
   </section>
 }
 
+// On a tall screen the notebook is below the desk, and a player has to see both to aim.
+fn pick(id: PencilId) {
+  aiming.pick(id)
+  Window.focus("aim")
+  Window.scroll_into_view("stage")
+  Window.scroll_into_view("controls")
+}
+
 view Member(id: PencilId) {
   live pencil = play.duel.pencils[id]
 
@@ -47,10 +55,7 @@ view Member(id: PencilId) {
     aria-describedby="length-{id}"
     aria-pressed={aiming.draft?.pencil == id}
     disabled={not play.can_pick(id)}
-    on.click={
-      aiming.pick(id)
-      Window.focus("aim")
-    }
+    on.click={pick(id)}
   >
     <b>{@pencil.grade.stamp}</b>
     <svg viewBox="-76 -6.5 152 13" aria-hidden="true">

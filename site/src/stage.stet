@@ -39,7 +39,7 @@ pub view Stage() {
   live is_newcomer = play.duel_number == 1 and play.earlier_pencils.is_empty()
   live aimed = if play.is_thinking { play.intention } else { aiming.draft }
 
-  <div class="stage">
+  <div class="stage" id="stage">
     <svg
       viewBox={@camera.view_box()}
       style.--aspect="{@camera.width / @camera.height}"
