@@ -1,31 +1,36 @@
 // The page's one game. Only a var's own file can assign to it, so this one is kept away from every
 // handler and task. They can reach it only by these functions, which package.stet lists.
 import ./rules/desk { Knock }
-import ./rules/duel { Flick }
+import ./rules/duel as duels { Duel, Flick }
 import ./rules/game as games { Game, Setup, is_fair_step }
 
 pub var game = Game(Setup {})
 
 pub fn start(setup: Setup) {
   claim is_fair_step(old @game, @game)
+  claim @game.setup == setup and identical(@game.duel, Duel(setup.layout, setup.first))
 
   @game.start(setup)
 }
 
 pub fn flick_by_hand(flick: Flick) -> Bool {
   claim is_fair_step(old @game, @game)
+  claim before Duel.flick(duel, played) { identical(duel, old @game.duel) and played == flick }
 
   @game.flick_by_hand(flick)
 }
 
 pub fn flick_by_computer(flick: Flick) -> Bool {
   claim is_fair_step(old @game, @game)
+  claim before Duel.flick(duel, played) { identical(duel, old @game.duel) and played == flick }
 
   @game.flick_by_computer(flick)
 }
 
 pub fn tick() -> List<Knock> {
   claim is_fair_step(old @game, @game)
+  claim before Duel.tick(duel) { identical(duel, old @game.duel) }
+  claim never uses Duel.flick
 
   @game.tick()
 }

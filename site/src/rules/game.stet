@@ -17,6 +17,9 @@ pub type Game {
 }
   claim every method { is_fair_step(old self, self) }
   claim every method except [start] { nothing_comes_back(old @duel, @duel) }
+  // It's the real duel that's flicked or slid, and not a copy that has had extra turns.
+  claim every method { before Duel.flick(duel, _) { identical(duel, old @duel) } }
+  claim every method { before Duel.tick(duel) { identical(duel, old @duel) } }
 
 // A duel changes only by an allowed flick, by its sliding, or by starting a new one.
 pub spec fn is_fair_step(before: Game, after: Game) -> Bool {
@@ -77,6 +80,7 @@ pub fn Game.can_pick(self, id: PencilId) -> Bool {
 pub fn Game.flick_by_hand(edit self, flick: Flick) -> Bool {
   claim result == (old @duel.allows(flick) and not is_computers_pencil(old self, flick.pencil))
   claim if result { has_flicked(old self, self) } else { identical(self, old self) }
+  claim before Duel.flick(_, played) { played == flick }
 
   @can_pick(flick.pencil) and @duel.flick(flick)
 }
@@ -100,6 +104,7 @@ pub spec fn is_full_search(search: Search, game: Game) -> Bool {
 pub fn Game.flick_by_computer(edit self, flick: Flick) -> Bool {
   claim result == (old @duel.allows(flick) and is_computers_pencil(old self, flick.pencil))
   claim if result { has_flicked(old self, self) } else { identical(self, old self) }
+  claim before Duel.flick(_, played) { played == flick }
 
   @is_computers_turn() and @duel.flick(flick)
 }
