@@ -99,6 +99,24 @@ pub fn Duel.flick(edit self, flick: Flick) -> Bool {
       and identical(@pencils[id].motion.center, pencil.motion.center)
   }
 
+  // Whoever is playing, one pencil is struck once, where it's aimed and as hard as it has paid for.
+  claim Body.strike.calls.size <= 1
+  claim before Body.strike(body, _, direction, finger_speed) {
+    identical(body.motion, chosen.motion)
+      and identical(direction, flick.direction())
+      and identical(finger_speed, F64(flick.strength) * 22.0)
+  }
+
+  claim if result {
+    any Body.strike(struck, point) returned _ {
+      sharpened = @pencils[flick.pencil]
+      identical(struck, sharpened.body()) and identical(point, sharpened.point_at(flick.spot))
+    }
+  }
+
+  claim every id, pencil in old @pencils { id == flick.pencil or identical(@pencils[id], pencil) }
+  claim identical(@clutter, old @clutter)
+
   if not @allows(flick) { return false }
   edit pencil = @pencils[flick.pencil]
   pencil.length -= cost(flick.strength)
@@ -127,7 +145,9 @@ pub fn Duel.tick(edit self) -> List<Knock> {
 
   // A pencil that's heading for the edge isn't saved by the turn ending early.
   claim if @turn != old @turn {
-    every pencil in @pencils { pencil.motion.is_still() or not pencil.is_on_desk() }
+    every pencil in @pencils {
+      (pencil.motion.velocity == Vector {} and pencil.motion.spin == 0.0) or not pencil.is_on_desk()
+    }
   }
 
   if not @is_moving { return [] }

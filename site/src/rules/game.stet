@@ -18,8 +18,12 @@ pub type Game {
   claim every method { is_fair_step(old self, self) }
   claim every method except [start] { nothing_comes_back(old @duel, @duel) }
   // It's the real duel that's flicked or slid, and not a copy that has had extra turns.
-  claim every method { before Duel.flick(duel, _) { identical(duel, old @duel) } }
-  claim every method { before Duel.tick(duel) { identical(duel, old @duel) } }
+  claim every method {
+    before Duel.flick(duel, _) { identical(duel, old @duel) }
+  }
+  claim every method {
+    before Duel.tick(duel) { identical(duel, old @duel) }
+  }
 
 // A duel changes only by an allowed flick, by its sliding, or by starting a new one.
 pub spec fn is_fair_step(before: Game, after: Game) -> Bool {
