@@ -17,6 +17,9 @@ import ./stage { Stage }
 claim never uses Game.start except [NewDuel, ClassPhoto]
 claim never uses Game.tick except [play.slide]
 
+// The computer thinks only about the duel that's being played.
+claim never uses Game.new_search except [play.new_search]
+
 // The computer plays only what it has chosen from all the trials that its level promises.
 claim before Game.flick_by_computer(_, flick) {
   any Game.new_search(game, _) returned some(_) {

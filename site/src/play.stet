@@ -1,10 +1,10 @@
 // The duel that's being played.
 import ./current
 import ./litter
-import ./rules/computer { Trial }
+import ./rules/computer { Search, Trial }
 import ./rules/desk { tick_seconds }
 import ./rules/duel as duels { Flick, PencilId }
-import ./rules/game { Setup }
+import ./rules/game as games { Game, Setup }
 import ./rules/pencil { Pencil }
 import ./rules/sharpening { cost }
 import ./sound
@@ -85,13 +85,19 @@ task slide {
   }
 }
 
+pub fn new_search(seed: Int) -> Search? {
+  claim every Game.new_search(game, _) returned _ { identical(game, current.game) }
+
+  current.game.new_search(seed)
+}
+
 // The trials are spread over frames, so that the page never stalls. The pauses are for the
 // onlooker.
 task think {
   run while @is_thinking
   restart on @duel_number
 
-  var search = current.game.new_search(Random.below(1_000_000_000)) else return
+  var search = new_search(Random.below(1_000_000_000)) else return
   await sleep(500ms)
   for count in 1..=search.level.trial_count {
     search.try_another()
