@@ -95,3 +95,15 @@ test "in a tall window, Blue can see the pencil that it's aiming from the keyboa
   tab.press_in("Blue 2H", "enter")
   expect tab.bounding_box(css("[data-piece='Blue 2H']")).y >= 0.0
 }
+
+test "a double click on a pencil in the notebook only picks it, whatever scrolls under the pointer" {
+  set_time_limit(120s)
+  (width, height) = each((390, 700), (667, 320))
+  tab = two_friends()
+  tab.resize(width, height)
+  for name in ["Red 2B", "Red HB", "Red 2H"] {
+    tab.double_click(name)
+    expect tab.is_visible("24 flicks until the bell")
+    expect tab.bounding_box("Flick").y < F64(height)
+  }
+}
