@@ -9,6 +9,17 @@ The page is HTML and SVG, written in Stet. Stet's pages are experimental, and th
     stet prove
     stet release        # writes the site to site/dist
 
+## Questions for the owner
+
+SPEC.md doesn't settle these. The first two can cost a player a duel, so decide them before a release.
+
+1. **Should a duel outlast a reload?** A reload drops it without asking, and goes back to the Daydreamer on Maths. It could be saved in the browser, or the page could ask before it's left.
+2. **Should a picked pencil be pulled from anywhere?** It helps where there's no room to pull. But on a phone, a swipe on the desk that was meant to scroll flicks the pencil, and can send it off. It could be allowed only for a pencil that's near the screen's edge.
+3. **May the computer see further than a player?** It sees each trial to its end. A player's outlines stop at the first knock, or after 240 mm, and don't warn of a fall after that. They could run to the end, or the computer's aim could be made to slip.
+4. **Where should a costly flick be struck?** The spot is a share of the sharpened pencil, so at full strength it's up to 20 mm nearer the middle than its marker. It could stay where it's marked, as far as the pencil still reaches.
+5. **Should pressing the picked pencil again reset its aim and strength?** It does, and could keep them.
+6. **Are the figures, the bell and the tie-break right?** They were chosen here. Without a bell, two stubs could dodge each other for ever. Between strong players the first flick is an advantage, and it's Red's except in a rematch.
+
 ## How to play
 
 Press one of your pencils, pull back and let go. The nearer its end you press, the more it spins, and the further you pull, the harder it goes. Outlines show the start of its way, and a tag shows the price. To call off a pull, bring it back to where it began, or press Escape. If there's no room to pull, tap the pencil, and then pull from anywhere on the desk.
@@ -25,14 +36,13 @@ You can also pick a pencil in the notebook and set three sliders, which works fr
 - The computer tries 4, 20 or 200 flicks, by its level, and plays the best. They have the same costs and strength limit as yours. Unlike you, it sees each trial through to its end.
 - A side with no pencils loses. Otherwise the bell rings after 12 flicks each, and the side with more pencils wins. Total length settles a tie, and if that's level too, or the desk is bare, it's a draw.
 
-The figures, the bell and the tie-break aren't in SPEC.md, and were chosen here. Without a bell, two stubs could dodge each other for ever.
-
 ## What's proved
 
 These hold for every input to the code in site/src/rules.
 
 - **Cost.** A flick is free exactly when its strength is 30 or less, and full strength costs 40 mm. A harder one is never cheaper, and above 30, five more strength always costs more.
 - **Length.** Each side starts with three pencils of 150 mm on the desk. A flick takes exactly its cost from the pencil that's flicked, and nothing from any other. Sliding changes no length. Lengths are whole numbers, and no flick leaves one under 30 mm. No method of a duel can lengthen a pencil, even one that's added later.
+- **Strength.** A flick strikes just the chosen pencil, once, with a finger whose speed depends only on the strength that's paid for. That's the same for both sides.
 - **Turns.** A flick is accepted exactly when the last one has ended, the duel isn't over, and the pencil is on the desk, belongs to the side to play and can pay. A refused flick changes nothing, and an accepted one brings the bell one nearer. The turn passes when a flick ends, and never while a pencil is sliding.
 - **Falling.** Whether a pencil is on the desk depends on its balance point alone. Sharpening moves no balance point, and a fallen pencil never comes back.
 - **The computer.** Each of its trials is a flick that a player would be allowed. Whenever there's a turn to play, each try gives a trial, and it chooses one with the highest score.
@@ -41,7 +51,7 @@ These hold for every input to the code in site/src/rules.
 These hold for every handler and task on the page, including any that's added later.
 
 - **A duel changes only by an allowed flick, by its sliding, or by starting a new one.** So length never comes back on the page either. Only the New duel dialog and the result card can start one.
-- **A flick by hand is refused for the computer's pencils,** and the computer's flick for a person's. Any other flick that the rules allow is accepted.
+- **A flick by hand is refused for the computer's pencils,** and the computer's flick for a person's. The game accepts any other flick that the rules allow, and plays the one that it's given. That a pull or the sliders give it the right one is only tested.
 - **The computer plays only its choice from exactly 4, 20 or 200 trials,** by its level, of the duel as it stood when it began to think.
 
 ### Where the proofs stop
@@ -49,7 +59,7 @@ These hold for every handler and task on the page, including any that's added la
 - The game's var is in site/src/current.stet, and no other file can assign to it. Each of that file's four functions is proved to play fair, and package.stet refuses a call to any other. A task that was added to that file could go around them, so put none there.
 - The proofs about the page assume that vars and tasks behave as Stet's experimental model says.
 - They're about calls that return. None says that a flick comes to rest, that the computer gets round to playing, or that nothing panics.
-- None says where a pencil slides to, how a trial is scored, or what's drawn.
+- None says how a spot and a heading become a point and a direction, what the finger's blow does to a pencil, where a pencil slides to, how a trial is scored, or what's drawn.
 
 ## What's only tested
 
@@ -57,7 +67,8 @@ These hold for every handler and task on the page, including any that's added la
 - **The computer's judgment,** that it uses its full strength, that its real flick turns out as its trial did, and that a new duel drops what it was thinking.
 - **The starting desks and the aiming outlines.**
 - **The edge that's drawn.** On a wide screen and on a phone, a pencil falls within a millimeter of where its dot crosses each of the four edges.
-- **The rest of the page:** the mouse, touch and keyboard, interrupted pulls, and the figures, sentences and drawings that it shows.
+- **The rest of the page:** the mouse, touch and keyboard, interrupted pulls, and the figures, sentences and drawings that it shows. A finger that slips less than ten pixels flicks nothing.
+- **What's in view.** The price tag stays in the picture. On screens of four shapes, picking a pencil in the notebook shows the desk and the sliders together, and the result is scrolled to.
 
 The tests run the sounds, but nobody has listened to them. The CSS animations have no tests.
 
