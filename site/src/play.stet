@@ -100,6 +100,9 @@ task think {
   var search = new_search(Random.below(1_000_000_000)) else return
   await sleep(500ms)
   for count in 1..=search.level.trial_count {
+    invariant search.trials.size == count - 1
+    invariant not search.duel.is_moving and not search.duel.is_over()
+
     search.try_another()
     @trials = search.trials
     if count % trials_a_frame == 0 { _ = await Window.next_frame() }
