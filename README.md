@@ -9,32 +9,32 @@ The page is HTML and SVG, written in Stet. Stet's pages are experimental, and th
     stet prove
     stet release        # writes the site to site/dist
 
-## Questions for the owner
-
-SPEC.md doesn't settle these. The first two can cost a player a duel, so decide them before a release.
-
-1. **Should a duel outlast a reload?** A reload drops it without asking, and goes back to the Daydreamer on Maths. It could be saved in the browser, or the page could ask before it's left.
-2. **Should a picked pencil be pulled from anywhere?** It helps where there's no room to pull. But on a phone, a swipe on the desk that was meant to scroll flicks the pencil, and can send it off. It could be allowed only for a pencil that's near the screen's edge.
-3. **May the computer see further than a player?** It sees each trial to its end. A player's outlines stop at the first knock, or after 240 mm, and don't warn of a fall after that. They could run to the end, or the computer's aim could be made to slip.
-4. **Where should a costly flick be struck?** The spot is a share of the sharpened pencil, so at full strength it's up to 20 mm nearer the middle than its marker. It could stay where it's marked, as far as the pencil still reaches.
-5. **Should pressing the picked pencil again reset its aim and strength?** It does, and could keep them.
-6. **Are the figures, the bell and the tie-break right?** They were chosen here. Without a bell, two stubs could dodge each other for ever. Between strong players the first flick is an advantage, and it's Red's except in a rematch.
-
 ## How to play
 
-Press one of your pencils, pull back and let go. The nearer its end you press, the more it spins, and the further you pull, the harder it goes. Outlines show the start of its way, and a tag shows the price. To call off a pull, bring it back to where it began, or press Escape. If there's no room to pull, tap the pencil, and then pull from anywhere on the desk.
+Press one of your pencils, pull back and let go. The nearer its end you press, the more it spins, and the further you pull, the harder it goes. Outlines show the start of its way, and a tag shows the price. To call off a pull, bring it back to where it began, or press Escape. If there's no room to pull, tap the pencil, drag anywhere on the bare desk to aim, and press **Flick**. Only a pull that begins on a pencil flicks when it's let go.
 
-You can also pick a pencil in the notebook and set three sliders, which works from the keyboard. **New duel** chooses the opponent and the desk. A reload starts afresh, and remembers only whether the sound is on.
+You can also pick a pencil in the notebook and set three sliders, which works from the keyboard. Pressing the picked pencil again keeps its aim and strength, and on the desk it moves the spot. **New duel** chooses the opponent and the desk.
 
 ## The rules
 
 - Each side has three pencils of 150 mm, and the sides take turns to flick one.
 - A flick of strength 30 or less is free. Above that it costs whole millimeters, up to 40 mm at strength 100. Length never comes back.
 - A pencil is sharpened as it's flicked, and keeps its balance point. It can't go below 30 mm, so it can flick only as hard as it can pay for.
+- A pencil is struck at its marker. The spot is measured on the pencil before it's sharpened, and if that's further out than the sharpened pencil can be struck, the marker moves in to the outermost spot at that end.
+- The outlines stop at the first knock, or after 240 mm, and a pencil can still fall after that.
 - A pencil falls only when its balance point leaves the desk, however much overhangs.
 - Pencils and clutter are solid, and push each other aside however tightly they're crowded.
 - The computer tries 4, 20 or 200 flicks, by its level, and plays the best. They have the same costs and strength limit as yours. Unlike you, it sees each trial through to its end.
 - A side with no pencils loses. Otherwise the bell rings after 12 flicks each, and the side with more pencils wins. Total length settles a tie, and if that's level too, or the desk is bare, it's a draw.
+
+## Leaving and coming back
+
+A reload, or opening the page again in the same browser, brings back the duel, and whether the sound is on.
+
+- A flick counts once it's played, so one that was sliding is found at its end. The computer thinks afresh if it's its turn, and a finished duel shows its result.
+- New duel and Rematch replace the saved duel. A flick that was only lined up is lost, and so are the shavings.
+- If what's saved can't be read, or breaks the rules, the page opens as on a first visit. If the browser won't save, the game still plays.
+- **A browser keeps one duel.** Two open tabs each play their own, and a reload of either brings back whichever was saved last, never a mix.
 
 ## What's proved
 
