@@ -1,5 +1,7 @@
 import test_tabs { BrowserTab, css, open_tab, role }
-import ./helpers { flick, lengths, placement_of, readings, two_friends, wait_for_rest }
+import ./helpers {
+  flick, is_in_view, lengths, news, placement_of, readings, two_friends, wait_for_rest,
+}
 
 with test_tabs
 
@@ -162,4 +164,21 @@ test "on any screen, a finger that lifts near where it landed flicks nothing, an
     tab.finger_up()
     expect is_unplayed(tab) == (last.abs() < 10.0)
   }
+}
+
+test "on a phone, a swipe up the bare desk only lines up the picked pencil's flick" {
+  set_time_limit(120s)
+  tab = two_friends()
+  tab.resize(375, 667)
+  tab.finger_down(desk(), 0.0, 180.0)
+  tab.finger_up()
+  tab.finger_down(desk(), 100.0, 60.0)
+  tab.finger_move(desk(), 100.0, -90.0)
+  tab.finger_up()
+  expect is_unplayed(tab) and lengths(tab) == "150 mm, 150 mm, 150 mm, 150 mm, 150 mm, 150 mm"
+  expect readings(tab) == ["the middle", "180° left of HB", "100 of 100"]
+  expect is_in_view(tab, ".desk-top, [aria-label=Flick]", 667)
+  tab.click("Flick")
+  wait_for_rest(tab)
+  expect news(tab)[1] == "Red HB paid 40 mm. Red HB fell off!"
 }

@@ -24,6 +24,11 @@ pub fn lengths(tab: BrowserTab) -> Text { tab.texts(css(".member .length")).join
 pub fn news(tab: BrowserTab) -> List<Text> { tab.texts(css(".news > *")) }
 pub fn readings(tab: BrowserTab) -> List<Text> { tab.texts(css(".reading")) }
 
+pub fn is_in_view(tab: BrowserTab, selector: Str, height: Int) -> Bool {
+  tab.bounding_boxes(css(selector))
+    .all(box => box.y > -1.0 and box.y + box.height < F64(height + 1))
+}
+
 pub fn wait_for_rest(tab: BrowserTab) {
   expect news(tab)[0].ends_with("flicks…")
   expect becomes_true(5s, () => not news(tab)[0].ends_with("flicks…"))

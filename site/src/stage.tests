@@ -1,6 +1,6 @@
 // These measure the picture on the screen, so they also cover the camera and the style sheets.
 import test_tabs { BrowserTab, css, wait }
-import ./helpers { start_duel, two_friends, wait_for_rest }
+import ./helpers { is_in_view, start_duel, two_friends, wait_for_rest }
 import ./rules/vector { Vector }
 
 with test_tabs
@@ -67,11 +67,6 @@ test "pencils and clutter are drawn at their real sizes, with a pencil's dot in 
   expect (dot_of(tab, "Red HB") - middle).length() / millimeter < 0.5
   [apple, _] = tab.bounding_boxes(css("[data-piece=apple] > g")) else panic("there are two apples")
   expect (apple.width / millimeter).is_near(68.0, 0.5)
-}
-
-fn is_in_view(tab: BrowserTab, selector: Str, height: Int) -> Bool {
-  tab.bounding_boxes(css(selector))
-    .all(box => box.y > -1.0 and box.y + box.height < F64(height + 1))
 }
 
 test "on any screen, the desk and the sliders are in view together, and then the result is" {
