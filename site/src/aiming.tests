@@ -16,6 +16,19 @@ fn mid_pull() -> BrowserTab {
   tab
 }
 
+fn drag(tab: BrowserTab, from: Vector, to: Vector, is_finger: Bool) {
+  if is_finger {
+    tab.finger_down(desk(), from.x, from.y)
+    tab.finger_move(desk(), to.x, to.y)
+    tab.finger_up()
+  } else {
+    tab.point_at(desk(), from.x, from.y)
+    tab.pointer_down()
+    tab.point_at(desk(), to.x, to.y)
+    tab.pointer_up()
+  }
+}
+
 fn is_unplayed(tab: BrowserTab) -> Bool { tab.is_visible("24 flicks until the bell") }
 
 test "pulling back and letting go flicks the other way, at the price on the tag" {
@@ -181,4 +194,40 @@ test "on a phone, a swipe up the bare desk only lines up the picked pencil's fli
   tab.click("Flick")
   wait_for_rest(tab)
   expect news(tab)[1] == "Red HB paid 40 mm. Red HB fell off!"
+}
+
+test "no drag from out of a pencil's reach costs a turn, and each is left ready to flick" {
+  set_time_limit(240s)
+  (width, height, is_finger) = each(
+    (1280, 800, false),
+    (640, 800, false),
+    (375, 667, true),
+    (320, 500, true),
+    (667, 320, true),
+  )
+  tab = two_friends()
+  tab.resize(width, height)
+  tab.click("Red HB")
+
+  // They begin just out of reach on each side of the pencil, on the ink pot, on a rival and on the
+  // floor. The first ends on the pencil, and the second crosses it.
+  gap = if is_finger { 34.0 } else { 18.0 }
+  for (x, y, along, across, aim) in [
+    (-180.0 + gap, 0.0, -gap, 0.0, "at Blue HB"),
+    (-180.0 - gap, 0.0, 90.0, 0.0, "180° left of HB"),
+    (0.0, 0.0, 0.0, 150.0, "90° left of HB"),
+    (180.0, 0.0, 0.0, -40.0, "90° right of HB"),
+    (-345.0, 230.0, 70.0, -70.0, "135° right of HB"),
+  ] {
+    (from, to) = (Vector { x, y }, Vector { x: x + along, y: y + across })
+    if height > width {
+      drag(tab, -from.quarter_turned(), -to.quarter_turned(), is_finger)
+    } else {
+      drag(tab, from, to, is_finger)
+    }
+
+    expect is_unplayed(tab)
+    expect readings(tab)[..2] == ["the middle", aim] and tab.count(css(".arrow")) == 1
+    expect is_in_view(tab, ".desk-top, [aria-label=Flick]", height)
+  }
 }
