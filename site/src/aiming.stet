@@ -9,7 +9,14 @@ import ./rules/vector { Vector }
 const least_slack = 12.0
 
 // `unpulled` is the draft as it was when the pull began.
-type Grip { pointer: Int, start: Vector, slack: F64, unpulled: Flick, is_pulled: Bool = false }
+type Grip {
+  pointer: Int,
+  start: Vector,
+  slack: F64,
+  is_on_pencil: Bool,
+  unpulled: Flick,
+  is_pulled: Bool = false,
+}
 
 pub var draft: Flick? = none
 var grip: Grip? = none
@@ -17,7 +24,7 @@ var grip: Grip? = none
 pub live is_gripping = @grip is not none
 pub live slack = @grip?.slack else least_slack
 
-// This is true while letting go would flick nothing.
+// This is true while the pointer is too near where it began to count as a pull.
 pub live is_slack = @grip?.is_pulled == false
 
 pub fn pick(id: PencilId) {
@@ -49,16 +56,29 @@ pub fn shoot() {
   play.flick_by_hand(flick)
 }
 
-// Once a pencil is picked, a pull can begin anywhere, since one at the screen's edge has no room.
-// `wobble` is how far the pointer may slip without meaning to.
+// On a tall screen the notebook is below the desk, and a player has to see both to aim.
+pub fn show_desk_and_sliders() {
+  Window.scroll_into_view("stage")
+  Window.scroll_into_view("controls")
+}
+
+// A picked pencil can be aimed from anywhere, since one at the screen's edge has no room for a
+// pull. `wobble` is how far the pointer may slip without meaning to.
 pub fn grab(pointer: Int, point: Vector, reach: F64, wobble: F64) {
   if @is_gripping { return }
-  if aim.pencil_near(play.duel, point, reach) is some(id) and play.can_pick(id) {
+  pressed = aim.pencil_near(play.duel, point, reach)
+  if pressed is some(id) and play.can_pick(id) {
     @draft = aim.suggestion(play.duel, id, play.duel.pencils[id].spot_nearest(point))
   }
 
   if @draft is some(unpulled) {
-    @grip = Grip { pointer, start: point, slack: max(wobble, least_slack), unpulled }
+    @grip = Grip {
+      pointer,
+      start: point,
+      slack: max(wobble, least_slack),
+      is_on_pencil: pressed is not none,
+      unpulled,
+    }
   }
 }
 
@@ -70,10 +90,14 @@ pub fn pull(pointer: Int, point: Vector) {
   @grip = Grip { ..held, is_pulled: pulled is not none }
 }
 
-// A pencil that's let go without a pull stays picked, for the sliders.
+// A pencil that's let go without a pull stays picked, for the sliders. A drag that began on the
+// bare desk may have been meant to scroll, so it leaves its flick lined up.
 pub fn let_go(pointer: Int) {
-  if @grip?.pointer != pointer { return }
-  if @is_slack { @grip = none } else { shoot() }
+  held = @grip else return
+  if held.pointer != pointer { return }
+  @grip = none
+  if not held.is_pulled { return }
+  if held.is_on_pencil { shoot() } else { show_desk_and_sliders() }
 }
 
 pub fn interrupt() {

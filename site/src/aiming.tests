@@ -122,7 +122,7 @@ test "on a phone the desk is upright, and Red pulls down to flick at Blue" {
   expect lengths(tab).starts_with("150 mm, 110 mm")
 }
 
-test "a picked pencil can be pulled from anywhere, but no harder than it can pay for" {
+test "a picked pencil can be aimed from anywhere, but no harder than it can pay for" {
   set_time_limit(120s)
   tab = two_friends()
   for strength in [100, 100, 60] {
@@ -138,6 +138,7 @@ test "a picked pencil can be pulled from anywhere, but no harder than it can pay
   tab.point_at(desk(), 100.0, 250.0)
   expect readings(tab)[2] == "85 of 85" and tab.texts(css("#bill")) == ["58 → 30 mm"]
   tab.pointer_up()
+  tab.click("Flick")
   expect lengths(tab).starts_with("150 mm, 30 mm")
 }
 
@@ -169,11 +170,11 @@ test "on any screen, a finger that lifts near where it landed flicks nothing, an
   tab.resize(width, height)
   top = tab.bounding_box(css(".desk-top"))
   pixel = 640.0 / max(top.width, top.height)
-  tab.click("Red HB")
+  (x, y) = if height > width { (0.0, 180.0) } else { (-180.0, 0.0) }
   for (furthest, last) in [(9.0, 9.0), (60.0, -9.0), (20.0, 20.0)] {
-    tab.finger_down(desk(), 0.0, 0.0)
-    tab.finger_move(desk(), furthest * pixel, 0.0)
-    tab.finger_move(desk(), 0.0, last * pixel)
+    tab.finger_down(desk(), x, y)
+    tab.finger_move(desk(), x + furthest * pixel, y)
+    tab.finger_move(desk(), x, y + last * pixel)
     tab.finger_up()
     expect is_unplayed(tab) == (last.abs() < 10.0)
   }

@@ -37,12 +37,10 @@ view Team(side: Side) {
   </section>
 }
 
-// On a tall screen the notebook is below the desk, and a player has to see both to aim.
 fn pick(id: PencilId) {
   aiming.pick(id)
   Window.focus("aim")
-  Window.scroll_into_view("stage")
-  Window.scroll_into_view("controls")
+  aiming.show_desk_and_sliders()
 }
 
 view Member(id: PencilId) {

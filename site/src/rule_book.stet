@@ -44,7 +44,7 @@ pub view RuleBook(on.close) {
     <p>
       <b>"Aim by the outlines. "</b>
       "They show how a flick will start, and a dark one warns of a fall. To call off a pull, bring it back to where it began, or press Escape. "
-      "If there’s no room to pull, tap the pencil, and then pull from anywhere on the desk."
+      "If there’s no room to pull, tap the pencil, drag on the bare desk to aim, and press Flick. Only a pull that begins on a pencil flicks when you let go."
     </p>
     <button class="primary" on.click={on.close()}>"Back to the desk"</button>
   </Dialog>
