@@ -65,6 +65,10 @@ pub fn show_desk_and_sliders() {
 // A picked pencil can be aimed from anywhere, since one at the screen's edge has no room for a
 // pull. `wobble` is how far the pointer may slip without meaning to.
 pub fn grab(pointer: Int, point: Vector, reach: F64, wobble: F64) {
+  claim if not old @is_gripping and @grip is some(held) {
+    held.is_on_pencil == (aim.pencil_near(play.duel, point, reach) is not none)
+  }
+
   if @is_gripping { return }
   pressed = aim.pencil_near(play.duel, point, reach)
   if pressed is some(id) and play.can_pick(id) {
@@ -83,6 +87,8 @@ pub fn grab(pointer: Int, point: Vector, reach: F64, wobble: F64) {
 }
 
 pub fn pull(pointer: Int, point: Vector) {
+  claim @grip?.is_on_pencil == old @grip?.is_on_pencil
+
   held = @grip else return
   if held.pointer != pointer { return }
   pulled = aim.pulled(play.duel, held.unpulled, point - held.start, held.slack)
@@ -93,6 +99,10 @@ pub fn pull(pointer: Int, point: Vector) {
 // A pencil that's let go without a pull stays picked, for the sliders. A drag that began on the
 // bare desk may have been meant to scroll, so it leaves its flick lined up.
 pub fn let_go(pointer: Int) {
+  claim before play.flick_by_hand(_) {
+    old @grip is some(began) and began.is_on_pencil and began.is_pulled
+  }
+
   held = @grip else return
   if held.pointer != pointer { return }
   @grip = none

@@ -2,6 +2,7 @@ import icons { Icon }
 import widgets/tooltips { Tooltips }
 import ./aiming
 import ./class_photo { ClassPhoto }
+import ./controls { Controls }
 import ./new_duel { NewDuel }
 import ./news { News }
 import ./notebook { Notebook }
@@ -16,6 +17,9 @@ import ./stage { Stage }
 // and only the task that follows the frames makes anything slide.
 claim never uses Game.start except [NewDuel, ClassPhoto]
 claim never uses Game.tick except [play.slide]
+
+// A person flicks only by letting go of a pull, or from the sliders' form.
+claim never uses Game.flick_by_hand except [aiming.let_go, Controls]
 
 // The computer thinks only about the duel that's being played.
 claim never uses Game.new_search except [play.new_search]
