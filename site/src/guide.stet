@@ -47,7 +47,7 @@ pub view Hint(camera: Camera) {
 // A pencil stroke for each flick that the computer is weighing up.
 pub view Trials() {
   for i, trial in play.trials key i {
-    from = play.duel.pencils[trial.flick.pencil].point_at(trial.flick.spot)
+    from = trial.flick.point_on(play.duel.pencils[trial.flick.pencil])
     stroke = trial.flick.direction() * (2.0 * F64(trial.flick.strength))
     <path class="trial" d="M{from.x} {from.y}l{stroke.x} {stroke.y}" pathLength="1"/>
   }
@@ -72,7 +72,7 @@ pub view Ghosts(flick: Flick) {
 
 pub view Guide(flick: Flick, camera: Camera) {
   live pencil = play.duel.pencils[flick.pencil]
-  live point = @pencil.point_at(flick.spot)
+  live point = flick.point_on(@pencil)
 
   <g
     class="guide"
@@ -106,12 +106,12 @@ view Arrow(flick: Flick) {
 fn tag_place(pencil: Pencil, flick: Flick, camera: Camera) -> Vector {
   across = flick.direction().quarter_turned()
   inward = if across.dot(pencil.motion.center) > 0.0 { -across } else { across }
-  beside = pencil.point_at(flick.spot) + inward * 42.0 - flick.direction() * 30.0
+  beside = flick.point_on(pencil) + inward * 42.0 - flick.direction() * 30.0
   camera.kept_in_view(beside, tag_size)
 }
 
 view PriceTag(pencil: Pencil, flick: Flick, camera: Camera) {
-  live offset = tag_place(pencil, flick, camera) - pencil.point_at(flick.spot)
+  live offset = tag_place(pencil, flick, camera) - flick.point_on(pencil)
 
   <g class="tag" transform="translate({@offset.x} {@offset.y}) rotate({-camera.degrees})">
     <rect

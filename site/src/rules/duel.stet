@@ -23,6 +23,9 @@ pub data Flick { pencil: PencilId, spot: Spot, heading: Heading, strength: Stren
 
 pub fn Flick.direction(self) -> Vector { Vector.at_angle(F64(@heading).to_radians()) }
 
+// Where the marker is shown, on the pencil as it lies before the flick.
+pub fn Flick.point_on(self, pencil: Pencil) -> Vector { pencil.point_at(@spot) }
+
 pub fn heading_of(direction: Vector) -> Heading {
   direction.angle().to_degrees().round().to_int_clamped(-180, 180).floor_mod(360)
 }
@@ -99,7 +102,7 @@ pub fn Duel.flick(edit self, flick: Flick) -> Bool {
       and identical(@pencils[id].motion.center, pencil.motion.center)
   }
 
-  // Whoever is playing, one pencil is struck once, where it's aimed and as hard as it has paid for.
+  // Whoever is playing, one pencil is struck once, at its marker and as hard as it has paid for.
   claim Body.strike.calls.size <= 1
   claim before Body.strike(body, _, direction, finger_speed) {
     identical(body.motion, chosen.motion)
@@ -109,8 +112,7 @@ pub fn Duel.flick(edit self, flick: Flick) -> Bool {
 
   claim if result {
     any Body.strike(struck, point) returned _ {
-      sharpened = @pencils[flick.pencil]
-      identical(struck, sharpened.body()) and identical(point, sharpened.point_at(flick.spot))
+      identical(struck, @pencils[flick.pencil].body()) and identical(point, flick.point_on(chosen))
     }
   }
 

@@ -1,6 +1,7 @@
 import random { Rng }
 import ./body { Motion }
 import ./ruler { deepest_overlap }
+import ./sharpening { Length }
 
 fn nudge(pencil: PencilId) -> Flick { Flick { pencil, spot: 0, heading: 0, strength: 1 } }
 
@@ -75,6 +76,28 @@ test "the end that's struck leads the way" {
   var duel = Duel(:maths, :red)
   duel.play(Flick { pencil: 1, spot, heading: 0, strength: 15 })
   expect duel.pencils[1].point_at(spot).x > -180.0 > duel.pencils[1].point_at(-spot).x
+}
+
+test "any pencil is struck at its marker, which is as near the chosen spot as it can be" (
+  length: Length,
+  spot: Spot,
+  wanted: Strength,
+  heading: Heading,
+) {
+  // The pencil lies square to the flick, with its tip to the left.
+  var duel = Duel(:maths, :red)
+  duel.pencils[1].length = length
+  duel.pencils[1].motion.angle = F64(heading - 90).to_radians()
+  flick = Flick { pencil: 1, spot, heading, strength: min(wanted, strength_limit(length)) }
+  marker = flick.point_on(duel.pencils[1])
+  expect duel.flick(flick)
+
+  chosen = (F64(length) / 2.0 - 5.5) * F64(spot) / 100.0
+  outermost = F64(duel.pencils[1].length) / 2.0 - 5.5
+  expected = if chosen > outermost { outermost } else { max(chosen, -outermost) }
+  Body { shape, motion } = duel.pencils[1].body()
+  expect (shape.spread() * motion.spin / motion.velocity.length()).is_near(expected, 1e-9)
+  expect (marker - motion.center - Vector.at_angle(motion.angle) * expected).length() < 1e-9
 }
 
 test "neither a rival's pencil nor a fallen one can be flicked" {
