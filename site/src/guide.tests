@@ -1,5 +1,5 @@
 import test_tabs { BrowserTab, css }
-import ./helpers { flick, two_friends }
+import ./helpers { flick, placement_of, two_friends, wait_for_rest }
 import ./rules/body { Motion }
 
 type Along = Int where -320 <= it <= 320
@@ -51,6 +51,17 @@ fn blow(tab: BrowserTab, length: F64) -> F64 {
   speed = 5.0 * number_between(style, "--drift-x:", "px")
   spin = 4.0 * number_between(style, "--twirl:", "rad")
   ((length / 2.0 - 5.5).powi(2) / 3.0 + 5.5 * 5.5 / 2.0) * spin / speed
+}
+
+test "the outlines follow a costly flick that's struck off center" with test_tabs {
+  tab = two_friends()
+  tab.click("Red HB")
+  tab.type("Strike", "60")
+  tab.type("Strength", "45")
+  promised = tab.attribute(css(".ending.rests"), "transform")
+  tab.click("Flick")
+  wait_for_rest(tab)
+  expect promised == placement_of(tab, "Red HB")
 }
 
 test "a pencil is struck at its marker" with test_tabs {

@@ -23,8 +23,12 @@ pub data Flick { pencil: PencilId, spot: Spot, heading: Heading, strength: Stren
 
 pub fn Flick.direction(self) -> Vector { Vector.at_angle(F64(@heading).to_radians()) }
 
-// Where the marker is shown, on the pencil as it lies before the flick.
-pub fn Flick.point_on(self, pencil: Pencil) -> Vector { pencil.point_at(@spot) }
+// Where the marker is shown and the blow lands. The spot is measured on the pencil as it lies
+// before the flick, but can be no further out than the sharpened one reaches.
+pub fn Flick.point_on(self, pencil: Pencil) -> Vector {
+  outermost = Pencil { ..pencil, length: pencil.length - cost(@strength) }.half_spine()
+  pencil.point_along(pencil.distance_to(@spot).clamp(-outermost, outermost))
+}
 
 pub fn heading_of(direction: Vector) -> Heading {
   direction.angle().to_degrees().round().to_int_clamped(-180, 180).floor_mod(360)
@@ -121,13 +125,10 @@ pub fn Duel.flick(edit self, flick: Flick) -> Bool {
 
   if not @allows(flick) { return false }
   edit pencil = @pencils[flick.pencil]
+  point = flick.point_on(pencil)
   pencil.length -= cost(flick.strength)
   var struck = pencil.body()
-  struck.strike(
-    pencil.point_at(flick.spot),
-    flick.direction(),
-    F64(flick.strength) * finger_speed_per_strength,
-  )
+  struck.strike(point, flick.direction(), F64(flick.strength) * finger_speed_per_strength)
   pencil.motion = struck.motion
   @flicks_left -= 1
   @is_moving = true

@@ -187,15 +187,15 @@ test "nothing overlaps in a duel where Red keeps to the middle of the desk" {
     (5, 76, 168, 83), (0, 0, 34, 30), (3, 1, 209, 62), (2, 0, 326, 30), (3, -26, 194, 74),
     (2, 0, 329, 30), (3, 4, 231, 99), (2, 0, 330, 30), (5, 15, 132, 49), (1, 0, 2, 30),
     (3, -68, 47, 64), (2, 0, 328, 30), (3, 0, 120, 31), (1, 0, 346, 30), (3, 22, 37, 65),
-    (2, 0, 307, 30), (3, 39, 126, 26), (1, 0, 323, 30), (3, 5, 34, 57), (2, 0, 287, 30),
+    (2, 0, 307, 30), (3, 39, 126, 26), (1, 0, 323, 30), (4, 5, 34, 57), (2, 0, 287, 30),
   ] {
     expect duel.flick(Flick { pencil, spot, heading, strength })
     duel.watch()
   }
 }
 
-// That duel's next flick once left Red's HB at rest 3.2 mm inside its 2H. The position is written
-// out, since the smallest change to the physics sends twenty flicks somewhere else.
+// The next flick of a duel like that once left Red's HB at rest 3.2 mm inside its 2H. The position
+// is written out, since the smallest change to the physics sends twenty flicks somewhere else.
 test "a pencil that's nudged slowly against a second doesn't sink into it" {
   var duel = Duel(:lunch, :blue)
   duel.pencils[1].motion = resting(-33.888, 30.148, -2.86332)

@@ -34,9 +34,14 @@ pub fn Pencil.name(self) -> Text { "{@side.title} {@grade.stamp}" }
 pub fn Pencil.is_on_desk(self) -> Bool { desk.holds(@motion) }
 pub fn Pencil.half_spine(self) -> F64 { F64(@length) / 2.0 - radius }
 
-pub fn Pencil.point_at(self, spot: Spot) -> Vector {
-  @motion.center + Vector.at_angle(@motion.angle) * (@half_spine() * F64(spot) / 100.0)
+// These two measure from the balance point, toward the tip.
+pub fn Pencil.distance_to(self, spot: Spot) -> F64 { @half_spine() * F64(spot) / 100.0 }
+
+pub fn Pencil.point_along(self, distance: F64) -> Vector {
+  @motion.center + Vector.at_angle(@motion.angle) * distance
 }
+
+pub fn Pencil.point_at(self, spot: Spot) -> Vector { @point_along(@distance_to(spot)) }
 
 pub fn Pencil.spot_nearest(self, point: Vector) -> Spot {
   along = (point - @motion.center).dot(Vector.at_angle(@motion.angle))
