@@ -1,4 +1,4 @@
-import test_tabs { css }
+import test_tabs { css, role }
 import ./helpers { flick, lengths, news, placement_of, readings, two_friends, wait_for_rest }
 
 with test_tabs
@@ -106,4 +106,20 @@ test "a double click on a pencil in the notebook only picks it, whatever scrolls
     expect tab.is_visible("24 flicks until the bell")
     expect tab.bounding_box("Flick").y < F64(height)
   }
+}
+
+test "pressing the picked pencil again keeps its aim and strength, and another starts afresh" {
+  tab = two_friends()
+  tab.click("Red HB")
+  tab.type("Strike", "20")
+  tab.type("Aim", "25")
+  tab.type("Strength", "70")
+  tab.click("Red HB")
+  expect readings(tab) == ["20% to tip", "25° right of HB", "70 of 100"]
+  tab.point_at(role(:img, "The desk"), -180.0, -34.75)
+  tab.pointer_down()
+  tab.pointer_up()
+  expect readings(tab) == ["50% to tip", "25° right of HB", "70 of 100"]
+  tab.click("Red 2B")
+  expect readings(tab) == ["the middle", "at Blue HB", "30 of 100"]
 }
