@@ -27,7 +27,19 @@ pub live slack = @grip?.slack else least_slack
 // This is true while the pointer is too near where it began to count as a pull.
 pub live is_slack = @grip?.is_pulled == false
 
+// A flick that's lined up loses nothing but its spot, unless another pencil has been picked.
+spec fn keeps_aim(before: Flick?, after: Flick?) -> Bool {
+  if before is some(was) {
+    after is some(now) and (now.pencil != was.pencil or now == Flick { ..was, spot: now.spot })
+  }
+}
+
 pub fn pick(id: PencilId) {
+  claim if old @draft?.pencil == id { @draft == old @draft }
+  claim if old @draft?.pencil != id and play.can_pick(id) {
+    @draft == aim.suggestion(play.duel, id, 0)
+  }
+
   if not play.can_pick(id) { return }
   @draft = aim.suggestion(play.duel, id, 0)
   @grip = none
@@ -65,6 +77,7 @@ pub fn show_desk_and_sliders() {
 // A picked pencil can be aimed from anywhere, since one at the screen's edge has no room for a
 // pull. `wobble` is how far the pointer may slip without meaning to.
 pub fn grab(pointer: Int, point: Vector, reach: F64, wobble: F64) {
+  claim keeps_aim(old @draft, @draft)
   claim if not old @is_gripping and @grip is some(held) {
     held.is_on_pencil == (aim.pencil_near(play.duel, point, reach) is not none)
   }
@@ -99,6 +112,7 @@ pub fn pull(pointer: Int, point: Vector) {
 // A pencil that's let go without a pull stays picked, for the sliders. A drag that began on the
 // bare desk may have been meant to scroll, so it leaves its flick lined up.
 pub fn let_go(pointer: Int) {
+  claim if old @is_slack { @draft == old @draft }
   claim before play.flick_by_hand(_) {
     old @grip is some(began) and began.is_on_pencil and began.is_pulled
   }
