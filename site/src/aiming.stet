@@ -37,12 +37,16 @@ spec fn keeps_aim(before: Flick?, after: Flick?) -> Bool {
 pub fn pick(id: PencilId) {
   claim if old @draft?.pencil == id { @draft == old @draft }
   claim if old @draft?.pencil != id and play.can_pick(id) {
-    @draft == aim.suggestion(play.duel, id, 0)
+    @draft == aim.suggestion(play.duel, id)
   }
 
   if not play.can_pick(id) { return }
-  @draft = aim.suggestion(play.duel, id, 0)
+  @draft = draft_for(id)
   @grip = none
+}
+
+fn draft_for(id: PencilId) -> Flick {
+  if @draft is some(flick) and flick.pencil == id { flick } else { aim.suggestion(play.duel, id) }
 }
 
 pub fn set_spot(spot: Int) {
@@ -85,7 +89,7 @@ pub fn grab(pointer: Int, point: Vector, reach: F64, wobble: F64) {
   if @is_gripping { return }
   pressed = aim.pencil_near(play.duel, point, reach)
   if pressed is some(id) and play.can_pick(id) {
-    @draft = aim.suggestion(play.duel, id, play.duel.pencils[id].spot_nearest(point))
+    @draft = Flick { ..draft_for(id), spot: play.duel.pencils[id].spot_nearest(point) }
   }
 
   if @draft is some(unpulled) {

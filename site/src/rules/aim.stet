@@ -1,6 +1,6 @@
 // Turning what a player does into a flick.
 import ./duel { Duel, Flick, Heading, PencilId, heading_of, pencil_count }
-import ./pencil { Pencil, Spot }
+import ./pencil { Pencil }
 import ./sharpening { cost, free_strength, full_strength, strength_limit }
 import ./vector { Vector }
 
@@ -38,10 +38,10 @@ pub fn with_strength(duel: Duel, flick: Flick, strength: Int) -> Flick {
 }
 
 // Where the sliders start: the hardest free flick, straight at the nearest rival.
-pub fn suggestion(duel: Duel, id: PencilId, spot: Spot) -> Flick {
+pub fn suggestion(duel: Duel, id: PencilId) -> Flick {
   claim if duel.can_flick(id) { duel.allows(result) and cost(result.strength) == 0 }
 
-  Flick { pencil: id, spot, heading: bearing(duel, id), strength: free_strength }
+  Flick { pencil: id, spot: 0, heading: bearing(duel, id), strength: free_strength }
 }
 
 // The pencil that a press at `point` takes hold of, if one that can be flicked is within `reach`.
