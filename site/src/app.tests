@@ -26,6 +26,18 @@ test "the rules give the prices" {
   expect tab.count(css(".prices")) == 0
 }
 
+test "the rules say where the outlines stop, and which drags flick" {
+  tab = open_tab("/")
+  tab.click("Rules")
+  sentence = each(
+    "They stop at the first knock or after 240 mm.",
+    "a pencil can still fall after a pale one",
+    "The computer sees further",
+    "A drag from the bare desk only aims.",
+  )
+  expect tab.has_text(role(:dialog), sentence)
+}
+
 test "the pull is demonstrated until the first flick" {
   tab = open_tab("/")
   expect tab.count(css(".hint")) == 1

@@ -3,6 +3,7 @@ import widgets/dialog { Dialog }
 import ./art/pencil_art { PencilArt }
 import ./rules/body { Motion }
 import ./rules/duel { flicks_before_bell }
+import ./rules/forecast
 import ./rules/pencil { Pencil }
 import ./rules/sharpening { Strength, free_strength, full_strength, stub_length }
 import ./rules/vector { Vector }
@@ -43,8 +44,13 @@ pub view RuleBook(on.close) {
     </p>
     <p>
       <b>"Aim by the outlines. "</b>
-      "They show how a flick will start, and a dark one warns of a fall. To call off a pull, bring it back to where it began, or press Escape. "
-      "If there’s no room to pull, tap the pencil, drag on the bare desk to aim, and press Flick. Only a pull that begins on a pencil flicks when you let go."
+      "They stop at the first knock or after {forecast.range.to_fixed(0)} mm. A dark one warns of a fall, but a pencil can still fall after a pale one. "
+      "The computer sees further, to the end of each flick that it tries."
+    </p>
+    <p>
+      <b>"Pull from a pencil to flick it. "</b>
+      "To call off a pull, bring it back to where it began, or press Escape. "
+      "A drag from the bare desk only aims. So if there’s no room to pull, tap the pencil, drag anywhere else, and press Flick."
     </p>
     <button class="primary" on.click={on.close()}>"Back to the desk"</button>
   </Dialog>

@@ -4,7 +4,7 @@ import ./body { Motion }
 import ./duel { Duel, Flick }
 import ./pencil { Pencil }
 
-const range = 240.0
+pub const range = 240.0
 const ticks_between_marks = 5
 
 pub type Ending = rests | knocks | falls | slides_on
