@@ -5,7 +5,6 @@ import ./rules/computer { Search, Trial }
 import ./rules/desk { tick_seconds }
 import ./rules/duel as duels { Flick, PencilId }
 import ./rules/game as games { Game, Setup }
-import ./rules/pencil { Pencil }
 import ./rules/sharpening { cost }
 import ./sound
 
@@ -14,10 +13,8 @@ const trials_a_frame = 3
 pub live setup = current.game.setup
 pub live duel = current.game.duel
 pub live duel_number = current.game.duel_number
+pub live earlier_pencils = current.game.earlier_pencils
 pub live is_thinking = current.game.is_computers_turn()
-
-// The pencils as they were before the latest flick.
-pub var earlier_pencils: List<Pencil> = []
 
 // What the computer has tried in this turn, and then the flick that it has settled on.
 pub var trials: List<Trial> = []
@@ -25,7 +22,6 @@ pub var intention: Flick? = none
 
 pub fn start(chosen: Setup) {
   current.start(chosen)
-  @earlier_pencils = []
   litter.sweep()
   forget_thoughts()
 }
@@ -38,18 +34,15 @@ fn forget_thoughts() {
 pub fn can_pick(id: PencilId) -> Bool { current.game.can_pick(id) }
 
 pub fn flick_by_hand(flick: Flick) {
-  before = @duel.pencils
-  if current.flick_by_hand(flick) { announce(flick, before) }
+  if current.flick_by_hand(flick) { announce(flick) }
 }
 
 fn flick_by_computer(flick: Flick) {
-  before = @duel.pencils
-  if current.flick_by_computer(flick) { announce(flick, before) }
+  if current.flick_by_computer(flick) { announce(flick) }
 }
 
-fn announce(flick: Flick, before: [Pencil]) {
-  @earlier_pencils = before
-  litter.shave(before[flick.pencil], cost(flick.strength))
+fn announce(flick: Flick) {
+  litter.shave(@earlier_pencils[flick.pencil], cost(flick.strength))
   sound.flick(cost(flick.strength))
 }
 

@@ -4,16 +4,23 @@ import ./computer { Level, Search }
 import ./desk { Knock }
 import ./duel { Duel, Flick, PencilId, nothing_comes_back }
 import ./layout { Layout }
-import ./pencil { Side }
+import ./pencil { Pencil, Side }
 import ./sharpening { cost }
 
 // `computer` is none when two friends are playing. Otherwise the computer plays Blue.
 pub data Setup { layout: Layout = :maths, computer: Level? = Level.daydreamer, first: Side = :red }
 
+// All that it takes to play a duel over again, since a flick always ends the same way.
+pub data Transcript { setup: Setup, flicks: List<Flick> }
+
 pub type Game {
   pub readonly setup: Setup,
   pub readonly duel: Duel,
+  // Number 1 is the duel that greets a newcomer.
   pub readonly duel_number: Int = 1,
+  pub readonly flicks: List<Flick> = [],
+  // The pencils as they were before the latest flick.
+  pub readonly earlier_pencils: List<Pencil> = [],
 }
   claim every method { is_fair_step(old self, self) }
   claim every method except [start] { nothing_comes_back(old @duel, @duel) }
@@ -40,7 +47,14 @@ spec fn has_flicked(before: Game, after: Game) -> Bool {
       paid == if id == flick.pencil { cost(flick.strength) } else { 0 }
     }
 
-    before.duel.allows(flick) and is_paid_for and identical(after, Game { ..before, duel: flicked })
+    is_noted = after.flicks == before.flicks + [flick]
+      and identical(after.earlier_pencils, before.duel.pencils)
+    is_same_duel = after.setup == before.setup and after.duel_number == before.duel_number
+    before.duel.allows(flick)
+      and is_paid_for
+      and is_noted
+      and is_same_duel
+      and identical(after.duel, flicked)
   }
 }
 
@@ -53,6 +67,7 @@ spec fn has_slid(before: Game, after: Game) -> Bool {
 
 spec fn has_restarted(before: Game, after: Game) -> Bool {
   after.duel_number == before.duel_number + 1
+    and after.flicks.is_empty()
     and identical(after.duel, Duel(after.setup.layout, after.setup.first))
 }
 
@@ -62,12 +77,31 @@ spec fn is_computers_pencil(game: Game, id: PencilId) -> Bool {
 
 pub fn Game.new(setup: Setup) -> Game { Game { setup, duel: Duel(setup.layout, setup.first) } }
 
+pub fn Game.transcript(self) -> Transcript { Transcript { setup: @setup, flicks: @flicks } }
+
+// The game once all of these flicks have come to rest, or none if the rules refuse one of them.
+pub fn Game.replay(transcript: Transcript) -> Game? {
+  var game = Game { ..Game(transcript.setup), duel_number: 2 }
+  for flick in transcript.flicks {
+    if not game.play(flick) { return none }
+    game.duel.settle()
+  }
+
+  game
+}
+
+fn Game.play(edit self, flick: Flick) -> Bool {
+  before = copy @duel.pencils
+  if not @duel.flick(flick) { return false }
+  @flicks.push(flick)
+  @earlier_pencils = before
+  true
+}
+
 pub fn Game.start(edit self, setup: Setup) {
   claim @setup == setup and has_restarted(old self, self)
 
-  @setup = setup
-  @duel = Duel(setup.layout, setup.first)
-  @duel_number += 1
+  self = Game { ..Game(setup), duel_number: @duel_number + 1 }
 }
 
 pub fn Game.is_computers_turn(self) -> Bool {
@@ -86,7 +120,7 @@ pub fn Game.flick_by_hand(edit self, flick: Flick) -> Bool {
   claim if result { has_flicked(old self, self) } else { identical(self, old self) }
   claim before Duel.flick(_, played) { played == flick }
 
-  @can_pick(flick.pencil) and @duel.flick(flick)
+  @can_pick(flick.pencil) and @play(flick)
 }
 
 pub fn Game.new_search(self, seed: Int) -> Search? {
@@ -110,7 +144,7 @@ pub fn Game.flick_by_computer(edit self, flick: Flick) -> Bool {
   claim if result { has_flicked(old self, self) } else { identical(self, old self) }
   claim before Duel.flick(_, played) { played == flick }
 
-  @is_computers_turn() and @duel.flick(flick)
+  @is_computers_turn() and @play(flick)
 }
 
 pub fn Game.tick(edit self) -> List<Knock> { @duel.tick() }
