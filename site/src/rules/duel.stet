@@ -167,6 +167,10 @@ pub fn Duel.tick(edit self) -> List<Knock> {
 }
 
 pub fn Duel.settle(edit self) {
+  claim not @is_moving and (@turn != old @turn) == old @is_moving
+  claim @flicks_left == old @flicks_left
+  claim every id, pencil in old @pencils { @pencils[id].length == pencil.length }
+
   while @is_moving { _ = @tick() }
 }
 

@@ -22,6 +22,10 @@ pub type Game {
   // The pencils as they were before the latest flick.
   pub readonly earlier_pencils: List<Pencil> = [],
 }
+  // The flicks that are noted account for every turn and every millimeter that's been spent.
+  claim @duel.flicks_left == 24 - @flicks.size
+  claim every id, pencil in @duel.pencils { pencil.length == 150 - spent(@flicks, id) }
+  claim (@duel.turn == @setup.first) == ((@flicks.size % 2 == 0) != @duel.is_moving)
   claim every method { is_fair_step(old self, self) }
   claim every method except [start] { nothing_comes_back(old @duel, @duel) }
   // It's the real duel that's flicked or slid, and not a copy that has had extra turns.
@@ -31,6 +35,10 @@ pub type Game {
   claim every method {
     before Duel.tick(duel) { identical(duel, old @duel) }
   }
+
+spec fn spent(flicks: [Flick], id: Int) -> Int {
+  flicks.sum(flick => if flick.pencil == id { cost(flick.strength) } else { 0 })
+}
 
 // A duel changes only by an allowed flick, by its sliding, or by starting a new one.
 pub spec fn is_fair_step(before: Game, after: Game) -> Bool {
@@ -81,8 +89,15 @@ pub fn Game.transcript(self) -> Transcript { Transcript { setup: @setup, flicks:
 
 // The game once all of these flicks have come to rest, or none if the rules refuse one of them.
 pub fn Game.replay(transcript: Transcript) -> Game? {
+  claim if result is some(game) {
+    game.setup == transcript.setup and game.flicks == transcript.flicks and not game.duel.is_moving
+  }
+
   var game = Game { ..Game(transcript.setup), duel_number: 2 }
-  for flick in transcript.flicks {
+  for count, flick in transcript.flicks {
+    invariant game.setup == transcript.setup and game.flicks == transcript.flicks[..count]
+    invariant not game.duel.is_moving
+
     if not game.play(flick) { return none }
     game.duel.settle()
   }
