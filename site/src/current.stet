@@ -2,35 +2,41 @@
 // handler and task. They can reach it only by these functions, which package.stet lists.
 import ./rules/desk { Knock }
 import ./rules/duel as duels { Duel, Flick }
-import ./rules/game as games { Game, Setup, is_fair_step }
+import ./rules/game as games { Setup, is_fair_step }
+import ./saving
 
-pub var game = Game(Setup {})
+pub var game = saving.opening_game()
 
 pub fn start(setup: Setup) {
   claim is_fair_step(old @game, @game)
   claim @game.setup == setup and identical(@game.duel, Duel(setup.layout, setup.first))
 
   @game.start(setup)
+  saving.save(@game)
 }
 
 pub fn flick_by_hand(flick: Flick) -> Bool {
   claim is_fair_step(old @game, @game)
   claim before Duel.flick(duel, played) { identical(duel, old @game.duel) and played == flick }
 
-  @game.flick_by_hand(flick)
+  is_played = @game.flick_by_hand(flick)
+  if is_played { saving.save(@game) }
+  is_played
 }
 
 pub fn flick_by_computer(flick: Flick) -> Bool {
   claim is_fair_step(old @game, @game)
   claim before Duel.flick(duel, played) { identical(duel, old @game.duel) and played == flick }
 
-  @game.flick_by_computer(flick)
+  is_played = @game.flick_by_computer(flick)
+  if is_played { saving.save(@game) }
+  is_played
 }
 
 pub fn tick() -> List<Knock> {
   claim is_fair_step(old @game, @game)
   claim before Duel.tick(duel) { identical(duel, old @game.duel) }
-  claim never uses Duel.flick
+  claim Duel.flick never called
 
   @game.tick()
 }

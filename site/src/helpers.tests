@@ -24,6 +24,17 @@ pub fn lengths(tab: BrowserTab) -> Text { tab.texts(css(".member .length")).join
 pub fn news(tab: BrowserTab) -> List<Text> { tab.texts(css(".news > *")) }
 pub fn readings(tab: BrowserTab) -> List<Text> { tab.texts(css(".reading")) }
 
+// All that the page shows of a duel: the news, the notebook's figures, and where everything lies.
+pub fn scene(tab: BrowserTab) -> List<Text> {
+  var shown = tab.texts(css(".news > *, .team h2, .member .length, .bell p"))
+  for place in 1..=tab.count(css("[data-piece]")) {
+    piece = css(":nth-child({place} of [data-piece]) > g")
+    shown.push(tab.attribute(piece, "transform") else panic("it isn't drawn"))
+  }
+
+  shown
+}
+
 pub fn is_in_view(tab: BrowserTab, selector: Str, height: Int) -> Bool {
   tab.bounding_boxes(css(selector))
     .all(box => box.y > -1.0 and box.y + box.height < F64(height + 1))
@@ -34,12 +45,17 @@ pub fn wait_for_rest(tab: BrowserTab) {
   expect becomes_true(5s, () => not news(tab)[0].ends_with("flicks…"))
 }
 
-// Plays a whole turn with the sliders.
-pub fn flick(tab: BrowserTab, name: Str, strength: Int, swerve: Int = 0, spot: Int = 0) {
+// Plays a flick with the sliders, and leaves it sliding.
+pub fn launch(tab: BrowserTab, name: Str, strength: Int, swerve: Int = 0, spot: Int = 0) {
   tab.click(name)
   tab.type("Strike", "{spot}")
   tab.type("Aim", "{swerve}")
   tab.type("Strength", "{strength}")
   tab.click("Flick")
+}
+
+// Plays a whole turn with the sliders.
+pub fn flick(tab: BrowserTab, name: Str, strength: Int, swerve: Int = 0, spot: Int = 0) {
+  launch(tab, name, strength, swerve: swerve, spot: spot)
   wait_for_rest(tab)
 }

@@ -1,5 +1,6 @@
 // The duel that's really being played, and who is playing it. The computer and the aiming outlines
 // try flicks on copies of the duel, but there's no way to put one of those back in its place.
+import json { Json }
 import ./computer { Level, Search }
 import ./desk { Knock }
 import ./duel { Duel, Flick, PencilId, nothing_comes_back }
@@ -12,6 +13,7 @@ pub data Setup { layout: Layout = :maths, computer: Level? = Level.daydreamer, f
 
 // All that it takes to play a duel over again, since a flick always ends the same way.
 pub data Transcript { setup: Setup, flicks: List<Flick> }
+pub Transcript is Json { is_saved = true }
 
 pub type Game {
   pub readonly setup: Setup,

@@ -1,0 +1,21 @@
+// The duel that the browser keeps between visits. It's one text, which is written whole and read
+// only as the page opens, so two tabs never mix their duels.
+import json
+import ./rules/game as games { Game, Setup, Transcript }
+
+const storage_key = "duel"
+
+// The saved duel, or a first visit's if there's none that can be read and keeps the rules.
+pub fn opening_game() -> Game { saved_game() else Game(Setup {}) }
+
+fn saved_game() -> Game? {
+  text = try Storage.get(:local, storage_key)
+  Game.replay(try json.try_decode<Transcript>(text))
+}
+
+pub fn save(game: Game) {
+  is_saved = Storage.set(:local, storage_key, json.encode(game.transcript()))
+
+  // An older save would let a reload take flicks back.
+  if not is_saved { _ = Storage.set(:local, storage_key, none) }
+}

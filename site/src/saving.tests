@@ -1,0 +1,182 @@
+import test_tabs { BrowserTab, becomes_true, css, open_tab, wait }
+import ./helpers {
+  flick, launch, lengths, news, placement_of, scene, start_duel, two_friends, wait_for_rest,
+}
+
+with test_tabs
+
+fn opponents(tab: BrowserTab) -> List<Text> { tab.texts(css(".team h2 span")) }
+
+fn first_visit() -> List<Text> { scene(open_tab("/", browser: "another")) }
+
+test "a flick that's sliding at a reload ends just as it would have" {
+  (undisturbed, tab) = (two_friends(), two_friends())
+  flick(undisturbed, "Red HB", 60, swerve: -180)
+  launch(tab, "Red HB", 60, swerve: -180)
+  wait(50ms)
+  expect news(tab)[0] == "Red flicks…"
+  for _ in 0..2 {
+    tab.reload()
+    expect opponents(tab) == ["Red", "Blue"] and tab.is_visible("23 flicks until the bell")
+    expect news(tab) == ["Blue to flick", "Red HB paid 12 mm. Red HB fell off!"]
+    expect tab.texts(css(".total")) == ["300 mm", "450 mm"]
+    expect scene(tab) == scene(undisturbed)
+  }
+}
+
+test "a duel that's reloaded after every flick goes just as one that never is" {
+  set_time_limit(120s)
+  desk = each("Maths", "Art", "Wet lunch")
+  (undisturbed, tab) = (two_friends(), two_friends())
+  for player in [undisturbed, tab] {
+    player.set_frame_rate(10)
+    start_duel(player, "A friend", desk: desk)
+  }
+
+  for (name, strength, spot) in [
+    ("Red HB", 55, 20), ("Blue 2B", 48, -30), ("Red 2B", 62, 70), ("Blue HB", 45, 0),
+  ] {
+    for player in [undisturbed, tab] { flick(player, name, strength, spot: spot) }
+    tab.reload()
+    expect scene(tab) == scene(undisturbed)
+  }
+}
+
+test "after a reload on its turn, the computer plays one flick" {
+  set_time_limit(120s)
+  tab = two_friends()
+  start_duel(tab, "Classmate", desk: "Wet lunch")
+  flick(tab, "Red 2B", 5)
+
+  // It's trying flicks, or showing the one that it has chosen, or that one is already sliding.
+  sign = each(css(".trial"), css(".tag"), css(".news strong", text: "Blue flicks…"))
+  expect becomes_true(5s, () => tab.count(sign) > 0)
+  tab.reload()
+  expect opponents(tab)[1] == "Blue: Classmate" and tab.count(css("[data-piece=apple]")) == 2
+  wait(10s)
+  expect news(tab)[0] == "Red to flick" and tab.is_visible("22 flicks until the bell")
+  played = scene(tab)
+  tab.reload()
+  wait(10s)
+  expect scene(tab) == played
+}
+
+test "a finished duel shows its result again, until the rematch takes its place" {
+  tab = two_friends()
+  for grade in ["2B", "HB", "2H"] {
+    if grade != "2B" { flick(tab, "Blue HB", 1) }
+    flick(tab, "Red {grade}", 100, swerve: -180)
+  }
+
+  tab.reload()
+  expect becomes_true(2s, () => tab.is_visible("Blue wins!"))
+  expect tab.texts(css(".photo .height")) == ["150 mm", "150 mm", "150 mm"]
+  tab.click("Rematch, with Blue first")
+  tab.reload()
+  expect news(tab)[0] == "Blue to flick" and tab.is_visible("24 flicks until the bell")
+  expect lengths(tab) == "150 mm, 150 mm, 150 mm, 150 mm, 150 mm, 150 mm"
+  expect tab.count(css(".hint")) == 0
+}
+
+test "a new duel takes the saved one's place, and is there when the page is next opened" {
+  tab = two_friends()
+  flick(tab, "Red HB", 40)
+  start_duel(tab, "Prefect", desk: "Art")
+  started = scene(tab)
+  tab.close()
+  expect scene(open_tab("/")) == started
+}
+
+test "the page opens as on a first visit if what's saved can't be read, or breaks the rules" {
+  tab = two_friends()
+  flick(tab, "Red HB", 40)
+  saved = tab.stored(:local, "duel") else panic("nothing is saved")
+  tab.store(
+    :local,
+    "duel",
+    each(
+      "\{oops",
+      "\{}",
+      saved[..saved.size - 1],
+      saved.replace("maths", "gym"),
+      saved.replace(`"strength":40`, `"strength":101`),
+      saved.replace(`"pencil":1`, `"pencil":6`),
+      saved.replace(`"pencil":1`, `"pencil":4`),
+    ),
+  )
+  tab.reload()
+  expect opponents(tab) == ["Red: you", "Blue: Daydreamer"] and news(tab)[0] == "Red to flick"
+  expect scene(tab) == first_visit() and tab.count(css(".hint")) == 1
+  flick(tab, "Red HB", 60)
+  tab.reload()
+  expect lengths(tab).starts_with("150 mm, 138 mm") and tab.is_visible("23 flicks until the bell")
+}
+
+test "the game plays on if the browser stops saving, and a reload takes no flick back" {
+  tab = two_friends()
+  flick(tab, "Red HB", 40)
+  tab.set_storage_full(true)
+  flick(tab, "Blue HB", 40)
+  expect lengths(tab) == "150 mm, 146 mm, 150 mm, 150 mm, 146 mm, 150 mm"
+  tab.reload()
+  expect scene(tab) == first_visit()
+}
+
+test "once the browser saves again, it has the flicks that it missed" {
+  tab = two_friends()
+  tab.set_storage_full(true)
+  flick(tab, "Red HB", 40)
+  tab.set_storage_full(false)
+  flick(tab, "Blue HB", 40)
+  played = scene(tab)
+  tab.reload()
+  expect scene(tab) == played
+}
+
+test "two tabs each play their own duel, and a reload brings back the one that was saved last" {
+  first = two_friends()
+  flick(first, "Red HB", 40)
+  second = open_tab("/")
+
+  // Both flicks are sliding at once, and the earlier is the later to stop.
+  launch(first, "Blue 2B", 45, swerve: 20)
+  launch(second, "Blue HB", 31, spot: 100)
+  wait_for_rest(first)
+  expect lengths(first) == "150 mm, 146 mm, 150 mm, 145 mm, 150 mm, 150 mm"
+  expect lengths(second) == "150 mm, 146 mm, 150 mm, 150 mm, 149 mm, 150 mm"
+  expect news(second)[0] == "Red to flick"
+  saved_last = scene(second)
+  for tab in [first, second] {
+    tab.reload()
+    expect scene(tab) == saved_last
+  }
+}
+
+// A saved duel is played over from its flicks. So if this fails after a change to the physics, the
+// prices or a desk, that change would alter the duels that people have saved.
+test "a duel that was saved by an earlier visit is found exactly where it was left" {
+  tab = open_tab("/")
+  flicks = [
+    (5, 22, 152, 79), (0, 0, 35, 83), (3, 12, 199, 68), (2, 51, 329, 45),
+    (4, 29, 183, 63), (0, 16, 20, 90), (3, -65, 265, 95), (2, -42, 337, 61),
+  ].map(
+    ((pencil, spot, heading, strength)) => json.fill(
+      `{"pencil":?,"spot":?,"heading":?,"strength":?}`,
+      pencil,
+      spot,
+      heading,
+      strength,
+    )
+  )
+  setup = `{"layout":"art","computer":null,"first":"blue"}`
+  tab.store(:local, "duel", "\{\"setup\":{setup},\"flicks\":[{flicks.join(",")}]}")
+  tab.reload()
+  expect lengths(tab) == "91 mm, 150 mm, 132 mm, 97 mm, 136 mm, 126 mm"
+  expect news(tab) == ["Blue to flick", "Red 2H paid 13 mm."]
+  for (name, place) in [
+    ("Red 2B", "-18.4 37.9"), ("Red HB", "-171.9 49.7"), ("Red 2H", "-125.9 -7.5"),
+    ("Blue 2B", "107.7 20.9"), ("Blue HB", "201.1 1.2"), ("Blue 2H", "150.5 -22.4"),
+  ] {
+    expect placement_of(tab, name).starts_with("translate({place})")
+  }
+}
