@@ -5,5 +5,7 @@ limits site
   may connect to self
   // The page can read its game, but changes it only by these functions, which are proved to play fair.
   only site/src/current may use site/src/current.stet except site/src/current.game, site/src/current.start, site/src/current.flick_by_hand, site/src/current.flick_by_computer, site/src/current.tick
+  // Nothing else can save a duel, or bring one back.
+  only site/src/current may use site/src/saving.stet
 
 ui site/

@@ -10,6 +10,7 @@ pub var game = saving.opening_game()
 pub fn start(setup: Setup) {
   claim is_fair_step(old @game, @game)
   claim @game.setup == setup and identical(@game.duel, Duel(setup.layout, setup.first))
+  claim any saving.save(saved) returned _ { identical(saved, @game) }
 
   @game.start(setup)
   saving.save(@game)
@@ -18,6 +19,7 @@ pub fn start(setup: Setup) {
 pub fn flick_by_hand(flick: Flick) -> Bool {
   claim is_fair_step(old @game, @game)
   claim before Duel.flick(duel, played) { identical(duel, old @game.duel) and played == flick }
+  claim result == any saving.save(saved) returned _ { identical(saved, @game) }
 
   is_played = @game.flick_by_hand(flick)
   if is_played { saving.save(@game) }
@@ -27,6 +29,7 @@ pub fn flick_by_hand(flick: Flick) -> Bool {
 pub fn flick_by_computer(flick: Flick) -> Bool {
   claim is_fair_step(old @game, @game)
   claim before Duel.flick(duel, played) { identical(duel, old @game.duel) and played == flick }
+  claim result == any saving.save(saved) returned _ { identical(saved, @game) }
 
   is_played = @game.flick_by_computer(flick)
   if is_played { saving.save(@game) }

@@ -14,6 +14,17 @@ fn saved_game() -> Game? {
 }
 
 pub fn save(game: Game) {
+  // What's left in the browser reads back as this game's setup and flicks, or else is removed.
+  claim any Storage.set(_, key, text) returned is_done {
+    key == storage_key and (is_done or text is none)
+  }
+
+  claim before Storage.set(_, _, text) {
+    if text is some(written) {
+      json.try_decode<Transcript>(written) == Transcript { setup: game.setup, flicks: game.flicks }
+    }
+  }
+
   is_saved = Storage.set(:local, storage_key, json.encode(game.transcript()))
 
   // An older save would let a reload take flicks back.
