@@ -180,3 +180,13 @@ test "a duel that was saved by an earlier visit is found exactly where it was le
     expect placement_of(tab, name).starts_with("translate({place})")
   }
 }
+
+test "a fallen pencil doesn't come back to fall again when the page opens" {
+  tab = two_friends()
+  standing = tab.bounding_box(css("[data-piece='Red HB']"))
+  flick(tab, "Red HB", 60, swerve: -180)
+  tab.reload()
+
+  // It shrinks as it falls, and is under half its size by the time that it has faded away.
+  expect tab.bounding_box(css(".fallen")).height < standing.height / 2.0
+}
