@@ -8,12 +8,18 @@ const seconds_between_knocks = 0.03
 
 live is_on = storage.slot("sound", true)
 
-// A browser allows sound only after a click or a key press, so this is made for the first sound.
+// A browser allows sound only after a click or a key press, so this is made for the first sound
+// after one.
 var audio: AudioContext? = none
 var last_knock = -1.0
 
+// After a reload, the computer can flick before anything has been pressed.
+fn is_untouched() -> Bool {
+  window.supports("UserActivation") and not navigator.user_activation.has_been_active
+}
+
 fn context() -> AudioContext? {
-  if not @is_on.value { return none }
+  if not @is_on.value or is_untouched() { return none }
   if @audio is none and window.supports("AudioContext") { @audio = AudioContext() }
   @audio
 }
