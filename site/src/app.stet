@@ -3,6 +3,7 @@ import widgets/tooltips { Tooltips }
 import ./aiming
 import ./class_photo { ClassPhoto }
 import ./controls { Controls }
+import ./current
 import ./new_duel { NewDuel }
 import ./news { News }
 import ./notebook { Notebook }
@@ -10,6 +11,7 @@ import ./play
 import ./rule_book { RuleBook }
 import ./rules/computer { Search }
 import ./rules/game as games { Game, is_full_search }
+import ./saving
 import ./sound { SoundSwitch }
 import ./stage { Stage }
 
@@ -17,6 +19,10 @@ import ./stage { Stage }
 // and only the task that follows the frames makes anything slide.
 claim never uses Game.start except [NewDuel, ClassPhoto]
 claim never uses Game.tick except [play.slide]
+
+// Nothing else can make a game to put in the real one's place, or save one over it.
+claim never uses Game.new except [Game.start, saving.opening_game]
+claim never uses saving.save except [current.start, current.flick_by_hand, current.flick_by_computer]
 
 // A person flicks only by letting go of a pull, or from the sliders' form.
 claim never uses Game.flick_by_hand except [aiming.let_go, Controls]

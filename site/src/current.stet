@@ -1,5 +1,6 @@
 // The page's one game. Only a var's own file can assign to it, so this one is kept away from every
 // handler and task. They can reach it only by these functions, which package.stet lists.
+// Put no task here (see current.tests).
 import ./rules/desk { Knock }
 import ./rules/duel as duels { Duel, Flick }
 import ./rules/game as games { Setup, is_fair_step }
