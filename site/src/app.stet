@@ -22,7 +22,12 @@ claim never uses Game.tick except [play.slide]
 
 // Nothing else can make a game to put in the real one's place, or save one over it.
 claim never uses Game.new except [Game.start, saving.opening_game]
-claim never uses saving.save except [current.start, current.flick_by_hand, current.flick_by_computer]
+
+claim never uses saving.save except [
+  current.start,
+  current.flick_by_hand,
+  current.flick_by_computer,
+]
 
 // A person flicks only by letting go of a pull, or from the sliders' form.
 claim never uses Game.flick_by_hand except [aiming.let_go, Controls]

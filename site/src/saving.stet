@@ -1,5 +1,5 @@
-// The duel that the browser keeps between visits. It's one text, which is written whole and read
-// only as the page opens, so two tabs never mix their duels.
+// The duel that the browser keeps between visits. It's one text, which is written whole and taken
+// up only as the page opens, so two tabs never mix their duels.
 import json
 import ./rules/game as games { Game, Setup, Transcript }
 
@@ -29,4 +29,15 @@ pub fn save(game: Game) {
 
   // An older save would let a reload take flicks back.
   if not is_saved { _ = Storage.set(:local, storage_key, none) }
+}
+
+// Back can wake a page that the browser had frozen. If a later visit has played on, that page would
+// take those flicks back.
+task catch_up {
+  loop {
+    await Window.wait_for(["pagehide"])
+    as_left = Storage.get(:local, storage_key)
+    await Window.wait_for(["pageshow"])
+    if Storage.get(:local, storage_key) != as_left { Nav.reload() }
+  }
 }
