@@ -5,7 +5,7 @@ Flick pencils across a school desk to knock your rival's off, and pay for every 
 The page is HTML and SVG, written in Stet. Stet's pages are experimental, and this one has only been tried in Chromium.
 
     stet run --watch    # serves it, and needs Node 22.15 or later
-    stet test           # some of the page tests need Chromium
+    stet test --scripts # some of the tests need Chromium, and the script needs Python
     stet prove
     stet release        # writes the site to site/dist
 
@@ -33,8 +33,11 @@ A reload, or opening the page again in the same browser, brings back the duel, a
 
 - A flick counts once it's played, so one that was sliding is found at its end. The computer thinks afresh if it's its turn, and a finished duel shows its result.
 - New duel and Rematch replace the saved duel. A flick that was only lined up is lost, and so are the shavings.
-- If what's saved can't be read, or breaks the rules, the page opens as on a first visit. If the browser won't save, the game still plays.
+- If what's saved can't be read, or breaks the rules, the page opens as on a first visit. If the browser won't save, the game still plays, but the older save is removed, so that a reload starts afresh and can't take a flick back.
+- Going Back to the page also finds the duel as it was last saved. There's no sound until something has been pressed.
 - **A browser keeps one duel.** Two open tabs each play their own, and a reload of either brings back whichever was saved last, never a mix.
+
+What's saved is the setup and the flicks, which are played over by the rules as the page opens. So a change to the physics, the prices or a desk would alter people's saved duels, and should come with a new key in site/src/saving.stet. One test holds a saved duel, to notice that.
 
 ## What's proved
 
@@ -42,21 +45,26 @@ These hold for every input to the code in site/src/rules.
 
 - **Cost.** A flick is free exactly when its strength is 30 or less, and full strength costs 40 mm. A harder one is never cheaper, and above 30, five more strength always costs more.
 - **Length.** Each side starts with three pencils of 150 mm on the desk. A flick takes exactly its cost from the pencil that's flicked, and nothing from any other. Sliding changes no length. Lengths are whole numbers, and no flick leaves one under 30 mm. No method of a duel can lengthen a pencil, even one that's added later.
-- **Strength.** A flick strikes just the chosen pencil, once, with a finger whose speed depends only on the strength that's paid for. That's the same for both sides.
+- **Strength.** A flick strikes just the chosen pencil, once, at the point that's worked out for its marker, with a finger whose speed depends only on the strength that's paid for. That's the same for both sides.
 - **Turns.** A flick is accepted exactly when the last one has ended, the duel isn't over, and the pencil is on the desk, belongs to the side to play and can pay. A refused flick changes nothing, and an accepted one brings the bell one nearer. The turn passes when a flick ends, and never while a pencil is sliding.
 - **Falling.** Whether a pencil is on the desk depends on its balance point alone. Sharpening moves no balance point, and a fallen pencil never comes back.
 - **The computer.** Each of its trials is a flick that a player would be allowed. Whenever there's a turn to play, each try gives a trial, and it chooses one with the highest score.
 - **The end.** A duel is over exactly when no flick is under way, and either 24 have been played or a side has no pencils. The lineup is exactly the pencils on the desk, tallest first. The winner is the side with more of them, or else with more length, and is never a side that has none.
+- **Playing over.** A game's list of flicks accounts exactly for its lengths, whose turn it is and the flicks that are left. If a saved list is accepted, the game that it gives has that setup and that list, and is at rest. That an honest list is accepted, and puts everything where it was, is only tested.
 
-These hold for every handler and task on the page, including any that's added later.
+These hold for every handler and task on the page, including any that's added later outside current.stet.
 
 - **A duel changes only by an allowed flick, by its sliding, or by starting a new one.** So length never comes back on the page either. Only the New duel dialog and the result card can start one.
+- **Each new duel and each flick is saved as it's played,** and no other code calls `save`. The text reads back as that game's setup and flicks, and if the browser refuses it, it's asked to remove the old one.
 - **A flick by hand is refused for the computer's pencils,** and the computer's flick for a person's. The game accepts any other flick that the rules allow, and plays the one that it's given. That a pull or the sliders give it the right one is only tested.
+- **A person flicks only from the sliders' form, or by letting go of a pull** that began where a pencil was found within reach. Finding that pencil is only tested.
 - **The computer plays only its choice from exactly 4, 20 or 200 trials,** by its level, of the duel as it stood when it began to think.
+
+It's also proved that pressing the picked pencil again keeps its aim and strength, and in the notebook its spot too.
 
 ### Where the proofs stop
 
-- The game's var is in site/src/current.stet, and no other file can assign to it. Each of that file's four functions is proved to play fair, and package.stet refuses a call to any other. A task that was added to that file could go around them, so put none there.
+- The game's var is in site/src/current.stet, and no other file can assign to it. Each of that file's four functions is proved to play fair, and package.stet refuses a call to any other. A task in that file can't make a new game either, but no claim stops it from putting back an earlier copy or the saved duel. So put none there. current.tests catches one that's set off by hiding the tab, losing the focus, resizing or waiting.
 - The proofs about the page assume that vars and tasks behave as Stet's experimental model says.
 - They're about calls that return. None says that a flick comes to rest, that the computer gets round to playing, or that nothing panics.
 - None says how a spot and a heading become a point and a direction, what the finger's blow does to a pencil, where a pencil slides to, how a trial is scored, or what's drawn.
@@ -66,11 +74,13 @@ These hold for every handler and task on the page, including any that's added la
 - **The physics:** sliding, spinning and bouncing, and that a stub is smaller and is shoved further. Generated flicks, from the opening, from heaps of pencils and of a pencil that's wedged at both ends, have to end within four seconds, with nothing as much as 0.1 mm inside anything else after any tick. The code gives a jam 5,000 passes to come apart and then carries on, so that isn't a guarantee.
 - **The computer's judgment,** that it uses its full strength, that its real flick turns out as its trial did, and that a new duel drops what it was thinking.
 - **The starting desks and the aiming outlines.**
+- **The marker:** that it's at the chosen spot, or the outermost one, and is drawn within 0.05 mm of the blow.
+- **Reloading:** while a flick slides, while the computer thinks, after the end, with a damaged save, with full storage and in two tabs. test/back_button.py tries Back in Chromium.
 - **The edge that's drawn.** On a wide screen and on a phone, a pencil falls within a millimeter of where its dot crosses each of the four edges.
 - **The rest of the page:** the mouse, touch and keyboard, interrupted pulls, and the figures, sentences and drawings that it shows. A finger that slips less than ten pixels flicks nothing.
-- **What's in view.** The price tag stays in the picture. On screens of four shapes, picking a pencil in the notebook shows the desk and the sliders together, and the result is scrolled to.
+- **What's in view.** The price tag stays in the picture. On screens of four shapes, picking a pencil in the notebook shows the desk and the sliders together, and the result is scrolled to. A drag from the bare desk leaves the desk and Flick in view.
 
-The tests run the sounds, but nobody has listened to them. The CSS animations have no tests.
+The tests run the sounds, but nobody has listened to them. Their waiting for a first press was only checked by hand. The CSS animations have no tests, except that a fall isn't played again after a reload.
 
 ## The code
 
@@ -78,7 +88,8 @@ The tests run the sounds, but nobody has listened to them. The CSS animations ha
 |-|-|
 | rules/ | The game, with no vars or views. Begin with duel.stet. |
 | current.stet, play.stet, aiming.stet | The state: the game in progress, the tasks that move it on, and the flick that's being lined up. |
+| saving.stet | The duel that the browser keeps. |
 | art/ | The drawings of the desk, the pencils and the clutter. |
 | The rest | The views, from app.stet down, with their styles beside them. The claims about the whole page are in app.stet. |
 
-The dialogs and tooltips are Stet's widgets, and the page uses Stet's icons and look. It leaves out widgets/shortcuts, since its one shortcut is Escape, and its other keys are those of the browser's own buttons and sliders.
+The dialogs and tooltips are Stet's widgets, and the page uses Stet's icons and look. It leaves out widgets/shortcuts, since its one shortcut is Escape, and its other keys are those of the browser's own buttons and sliders. The duel isn't in a `storage.slot`, which would follow other tabs, and leave an older save behind when one fails.
