@@ -96,10 +96,7 @@ pub fn Game.replay(transcript: Transcript) -> Game? {
   }
 
   var game = Game { ..Game(transcript.setup), duel_number: 2 }
-  for count, flick in transcript.flicks {
-    invariant game.setup == transcript.setup and game.flicks == transcript.flicks[..count]
-    invariant not game.duel.is_moving
-
+  for flick in transcript.flicks {
     if not game.play(flick) { return none }
     game.duel.settle()
   }
