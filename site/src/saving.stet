@@ -13,16 +13,18 @@ fn saved_game() -> Game? {
   Game.replay(try json.try_decode<Transcript>(text))
 }
 
-pub fn save(game: Game) {
-  // What's left in the browser reads back as this game's setup and flicks, or else is removed.
-  claim any Storage.set(_, key, text) returned is_done {
-    key == storage_key and (is_done or text is none)
-  }
+spec fn has_removed_save() -> Bool {
+  any Storage.set(_, key, text) returned _ { key == storage_key and text is none }
+}
 
-  claim before Storage.set(_, _, text) {
-    if text is some(written) {
-      json.try_decode<Transcript>(written) == Transcript { setup: game.setup, flicks: game.flicks }
-    }
+pub fn save(game: Game) {
+  // The browser is given a text that reads back as this game's setup and flicks. The saved duel is
+  // removed exactly when that's refused.
+  claim any Storage.set(_, key, text) returned is_done {
+    key == storage_key
+      and is_done != has_removed_save()
+      and text is some(written)
+      and json.spells(written, Transcript { setup: game.setup, flicks: game.flicks })
   }
 
   is_saved = Storage.set(:local, storage_key, json.encode(game.transcript()))
