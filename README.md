@@ -11,13 +11,21 @@ The page is HTML and SVG, written in Stet. Stet's pages are experimental, and th
 
 ## How to play
 
-Press one of your pencils, pull back and let go. The nearer its end you press, the more it spins, and the further you pull, the harder it goes. Outlines show the start of its way, and a tag shows the price. To call off a pull, bring it back to where it began, or press Escape. If there's no room to pull, tap the pencil, drag anywhere on the bare desk to aim, and press **Flick**. Only a pull that begins on a pencil flicks when it's let go.
+Press one of your pencils, pull back and let go. The nearer its end you press, the more it spins, and the further you pull, the harder it goes. Outlines show the start of its way, and a tag shows the price, clear of the pencil's dot and the marker. To call off a pull, bring it back to where it began, or press Escape. If there's no room to pull, tap the pencil, drag anywhere on the bare desk to aim, and press **Flick**. Only a pull that begins on a pencil flicks when it's let go.
 
-You can also pick a pencil in the notebook and set three sliders, which works from the keyboard. Pressing the picked pencil again keeps its aim and strength, and on the desk it moves the spot. **New duel** chooses the opponent and the desk.
+You can also pick a pencil in the notebook and set three sliders, which works from the keyboard. Pressing the picked pencil again keeps its aim and strength, and on the desk it moves the spot. **New duel** chooses the opponent, the desk, and **Usual places** or **Place your own**.
+
+To place a pencil, drag it, tap the desk where its dot should go, turn it by its round handle, or set three sliders. Then press **Put down**. Nothing else places it, not even Enter on a slider, and a mouse's double click counts as one press. A tap on a pencil that's down does nothing, and nor does a drag from the bare desk.
+
+At the end, **See the desk** puts the result aside, and **Show the result** in the notebook brings it back.
 
 ## The rules
 
 - Each side has three pencils of 150 mm, and the sides take turns to flick one.
+- With Place your own, the desk begins with only its clutter, and the sides take turns to put down both 2Bs, both HBs and both 2Hs. The opener places first, and flicks first. Nobody flicks, wins or loses until all six are down, and placing costs no length and no flick. A rematch keeps the choice, and places afresh.
+- A place is three whole numbers, as its owner faces the rival's end. The dot is 0 to 220 mm forward and up to 210 mm across, and the tip is turned up to 180° either way. A pencil may overhang the zone or the desk, and may touch something, but not overlap or cross it. For that it has the shape that it has in a knock: 11 mm wide, with round ends.
+- Once a pencil is down, only flicks move it.
+- The computer tries 4, 20 or 200 allowed places for each pencil, at random, and takes the one whose dot is furthest from an edge. That takes it under three seconds.
 - A flick of strength 30 or less is free. Above that it costs whole millimeters, up to 40 mm at strength 100. Length never comes back.
 - A pencil is sharpened as it's flicked, and keeps its balance point. It can't go below 30 mm, so it can flick only as hard as it can pay for.
 - A pencil is struck at its marker. The spot is measured on the pencil before it's sharpened, and if that's further out than the sharpened pencil can be struck, the marker moves in to the outermost spot at that end.
@@ -32,12 +40,13 @@ You can also pick a pencil in the notebook and set three sliders, which works fr
 A reload, or opening the page again in the same browser, brings back the duel, and whether the sound is on.
 
 - A flick counts once it's played, so one that was sliding is found at its end. The computer thinks afresh if it's its turn, and a finished duel shows its result.
+- Every pencil that's been put down comes back, and whose turn it is. The one in hand returns to its usual place.
 - New duel and Rematch replace the saved duel. A flick that was only lined up is lost, and so are the shavings.
-- If what's saved can't be read, or breaks the rules, the page opens as on a first visit. If the browser won't save, the game still plays, but the older save is removed, so that a reload starts afresh and can't take a flick back.
+- If what's saved can't be read, or breaks the rules, as by a forbidden place or a flick before all six are down, the page opens as on a first visit. If the browser won't save, the game still plays, but the older save is removed, so that a reload starts afresh and can't take a flick back.
 - Going Back to the page also finds the duel as it was last saved. There's no sound until something has been pressed.
 - **A browser keeps one duel.** Two open tabs each play their own, and a reload of either brings back whichever was saved last, never a mix.
 
-What's saved is the setup and the flicks, which are played over by the rules as the page opens. So a change to the physics, the prices or a desk would alter people's saved duels, and should come with a new key in site/src/saving.stet. One test holds a saved duel, to notice that.
+What's saved is the setup, the places and the flicks, which are played over by the rules as the page opens. So a change to the physics, the prices or a desk would alter people's saved duels, and should come with a new key in site/src/saving.stet. One test holds a saved duel, to notice that.
 
 ## What's proved
 
