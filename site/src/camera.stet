@@ -21,10 +21,14 @@ pub fn Camera.point_under(self, event: PointerEvent) -> Vector {
   if self == :upright { seen.quarter_turned() } else { seen }
 }
 
+// How far something of this size, upright on the screen, stretches along the desk and across it.
+pub fn Camera.on_desk(self, size: Vector) -> Vector {
+  if self == :upright { Vector { x: size.y, y: size.x } } else { size }
+}
+
 // The nearest point to `middle` where a label of this size, upright on the screen, shows in full.
 pub fn Camera.kept_in_view(self, middle: Vector, size: Vector) -> Vector {
-  sideways = (@width - size.x) / 2.0 - label_margin
-  upward = (@height - size.y) / 2.0 - label_margin
-  (x, y) = if self == :upright { (upward, sideways) } else { (sideways, upward) }
+  room = @on_desk(Vector { x: @width, y: @height } - size) / 2.0
+  (x, y) = (room.x - label_margin, room.y - label_margin)
   Vector { x: middle.x.clamp(-x, x), y: middle.y.clamp(-y, y) }
 }

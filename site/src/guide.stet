@@ -13,6 +13,9 @@ import ./words
 
 const tag_size = Vector { x: 58.0, y: 20.0 }
 
+// How far the tag's edge keeps from the middle of the dot and of the marker.
+const tag_clearance = 8.0
+
 // A glow under each pencil that can be picked.
 pub view Halos() {
   for id in 0..pencil_count {
@@ -102,12 +105,23 @@ view Arrow(flick: Flick) {
 }
 
 // The tag sits beside the line of the flick, on the side that's nearer the middle of the desk.
-// There it's clear of the finger and the target.
+// There it's clear of the finger and the target. It moves further out to clear the dot or the
+// marker.
 fn tag_place(pencil: Pencil, flick: Flick, camera: Camera) -> Vector {
   across = flick.direction().quarter_turned()
   inward = if across.dot(pencil.motion.center) > 0.0 { -across } else { across }
-  beside = flick.point_on(pencil) + inward * 42.0 - flick.direction() * 30.0
-  camera.kept_in_view(beside, tag_size)
+  marker = flick.point_on(pencil)
+  reach = camera.on_desk(tag_size) / 2.0 + Vector { x: tag_clearance, y: tag_clearance }
+  for distance in 42..=200 {
+    beside = marker + inward * F64(distance) - flick.direction() * 30.0
+    place = camera.kept_in_view(beside, tag_size)
+    is_clear = [pencil.motion.center, marker].all(
+      point => (point.x - place.x).abs() >= reach.x or (point.y - place.y).abs() >= reach.y
+    )
+    if is_clear { return place }
+  }
+
+  panic("there's no room for the price tag")
 }
 
 view PriceTag(pencil: Pencil, flick: Flick, camera: Camera) {

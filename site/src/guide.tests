@@ -12,9 +12,7 @@ test "the whole price tag is in the picture, for any flick from anywhere on the 
   degrees: u8,
   aimed: Flick,
 ) {
-  motion = Motion { center: Vector { x: F64(x), y: F64(y) }, angle: F64(degrees).to_radians() }
-  place = tag_place(Pencil { side: :red, grade: :soft, motion }, aimed, camera)
-  seen = Vector.at_angle(place.angle() + F64(camera.degrees).to_radians()) * place.length()
+  seen = on_screen(tag_place(lying(x, y, degrees), aimed, camera), camera)
   expect seen.x.abs() + tag_size.x / 2.0 < camera.width / 2.0
   expect seen.y.abs() + tag_size.y / 2.0 < camera.height / 2.0
 }
@@ -82,4 +80,60 @@ test "a pencil is struck at its marker" with test_tabs {
   expect is_marked_at(tab, toward_tip)
   tab.click("Flick")
   expect blow(tab, length).is_near(toward_tip, 0.001)
+}
+
+fn covers(tab: BrowserTab, selector: Str) -> Bool {
+  (tag, other) = (tab.bounding_box(css(".tag")), tab.bounding_box(css(selector)))
+  other.x - tag.width < tag.x < other.x + other.width
+    and other.y - tag.height < tag.y < other.y + other.height
+}
+
+test "the price tag leaves Red HB's dot showing, at 50% to tip and full strength" with test_tabs {
+  set_time_limit(120s)
+  (width, height) = each((1280, 800), (375, 667))
+  tab = two_friends()
+  tab.resize(width, height)
+  tab.click("Red HB")
+  tab.type("Strike", "50")
+  tab.type("Strength", "100")
+  expect not covers(tab, "[data-piece='Red HB'] .balance-point") and not covers(tab, ".spot")
+}
+
+fn on_screen(point: Vector, camera: Camera) -> Vector {
+  Vector.at_angle(point.angle() + F64(camera.degrees).to_radians()) * point.length()
+}
+
+// The marker is the larger of the two, and reaches 4.6 mm. The tag's border adds 0.6.
+fn expect_clear_tag(pencil: Pencil, aimed: Flick, camera: Camera) {
+  for point in [pencil.motion.center, aimed.point_on(pencil)] {
+    apart = on_screen(tag_place(pencil, aimed, camera) - point, camera)
+    expect apart.x.abs() > 29.0 + 5.2 or apart.y.abs() > 10.0 + 5.2
+  }
+}
+
+fn lying(x: Int, y: Int, degrees: Int) -> Pencil {
+  motion = Motion { center: Vector { x: F64(x), y: F64(y) }, angle: F64(degrees).to_radians() }
+  Pencil { side: :red, grade: :soft, motion }
+}
+
+test "the price tag is clear of the dot and the marker, for any flick from anywhere" (
+  camera: Camera,
+  x: Along,
+  y: Across,
+  degrees: u8,
+  aimed: Flick,
+) {
+  expect_clear_tag(lying(x, y, degrees), aimed, camera)
+}
+
+test "it's clear of them at the edges and corners too, where the picture hems it in" {
+  (camera, x, y) = (each(Camera.wide, Camera.upright), each(-320, 0, 300), each(-210, 0, 190))
+  for degrees in 0..360 by 15 {
+    for heading in 0..360 by 15 {
+      for spot in [0, 30, 60, 100] {
+        aimed = Flick { pencil: 0, spot, heading, strength: 30 }
+        expect_clear_tag(lying(x, y, degrees), aimed, camera)
+      }
+    }
+  }
 }
