@@ -1,5 +1,5 @@
 import test_tabs { BrowserTab, becomes_true, css, open_tab, wait }
-import ./helpers { flick, lengths, news, start_duel, two_friends }
+import ./helpers { flick, lengths, news, start_duel, throw_duel, two_friends }
 
 with test_tabs
 
@@ -95,4 +95,15 @@ test "on a phone, the result is on the screen after a duel that's played with th
   }
 
   expect result_of(tab)[0] == "Red wins!" and tab.bounding_box(css(".photo")).y >= 0.0
+}
+
+test "after the end, the notebook says so in place of its instructions and its countdown" {
+  tab = two_friends()
+  notebook = css(".notebook")
+  expect tab.has_text(notebook, "How to flick") and tab.has_text(notebook, "until the bell")
+  expect not tab.is_visible("The duel is over")
+  is_at_bell = each(false, true)
+  if is_at_bell { dawdle(tab, 12) } else { throw_duel(tab) }
+  expect tab.is_visible("The duel is over") and tab.is_visible("Time’s up") == is_at_bell
+  expect not tab.has_text(notebook, "How to flick") and not tab.has_text(notebook, "until the bell")
 }

@@ -8,7 +8,9 @@ import ./words
 
 pub view Controls() {
   <section class="controls" id="controls" aria-label="Your flick">
-    if aiming.draft is some(flick) {
+    if play.duel.is_over() {
+      <h2>"The duel is over"</h2>
+    } else if aiming.draft is some(flick) {
       <Sliders key={flick.pencil} flick={flick}/>
     } else {
       <h2>"How to flick"</h2>

@@ -59,3 +59,11 @@ pub fn flick(tab: BrowserTab, name: Str, strength: Int, swerve: Int = 0, spot: I
   launch(tab, name, strength, swerve: swerve, spot: spot)
   wait_for_rest(tab)
 }
+
+// Red flicks all three of its pencils off its own end, while Blue dawdles.
+pub fn throw_duel(tab: BrowserTab) {
+  for grade in ["2B", "HB", "2H"] {
+    if grade != "2B" { flick(tab, "Blue HB", 1) }
+    flick(tab, "Red {grade}", 100, swerve: -180)
+  }
+}

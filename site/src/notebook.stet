@@ -13,7 +13,8 @@ pub view Notebook() {
   <aside class="notebook paper" tabindex="-1" aria-label="Score and controls">
     <Controls/>
     for side in Side.all { <Team side={side}/> }
-    <Bell/>
+    // A duel that's won before the bell has nothing left to count down to.
+    if not play.duel.is_over() or play.duel.flicks_left == 0 { <Bell/> }
   </aside>
 }
 

@@ -1,6 +1,6 @@
 import test_tabs { BrowserTab, becomes_true, css, open_tab, wait }
 import ./helpers {
-  flick, launch, lengths, news, placement_of, scene, start_duel, two_friends, wait_for_rest,
+  flick, launch, lengths, news, placement_of, scene, start_duel, throw_duel, two_friends, wait_for_rest,
 }
 
 with test_tabs
@@ -63,11 +63,7 @@ test "after a reload on its turn, the computer plays one flick" {
 
 test "a finished duel shows its result again, until the rematch takes its place" {
   tab = two_friends()
-  for grade in ["2B", "HB", "2H"] {
-    if grade != "2B" { flick(tab, "Blue HB", 1) }
-    flick(tab, "Red {grade}", 100, swerve: -180)
-  }
-
+  throw_duel(tab)
   tab.reload()
   expect becomes_true(2s, () => tab.is_visible("Blue wins!"))
   expect tab.texts(css(".photo .height")) == ["150 mm", "150 mm", "150 mm"]
