@@ -53,6 +53,7 @@ text {
   stroke-width: 0.5;
 }
 
+.row { justify-content: center }
 .absent { font: italic 1rem var(--font-heading) }
 .cheering { animation: hop 0.35s ease-out 10 alternate }
 

@@ -9,6 +9,22 @@ import ./words
 
 const spacing = 38.0
 
+// The number of the duel whose result has been put aside, so that the next one's still shows.
+var put_aside_in: Int? = none
+live is_aside = @put_aside_in == play.duel_number
+
+fn set_aside(is_aside: Bool) {
+  @put_aside_in = if is_aside { play.duel_number } else { none }
+  Window.scroll_into_view("stage")
+}
+
+// This goes in the notebook, where it covers none of the desk.
+pub view ResultRecall() {
+  if @is_aside {
+    <button class="primary" autofocus on.click={set_aside(false)}>"Show the result"</button>
+  }
+}
+
 pub view ClassPhoto(pencils: [Pencil]) {
   var is_ready = false
   live winner = standings.winner(pencils)
@@ -22,7 +38,7 @@ pub view ClassPhoto(pencils: [Pencil]) {
     Window.scroll_into_view("stage")
   }
 
-  if @is_ready {
+  if @is_ready and not @is_aside {
     <section class="photo paper {@winner?.name else "draw"}" aria-label="The result">
       <h2 id="verdict">{words.verdict(pencils)}</h2>
       <p>{words.reason(pencils)}</p>
@@ -30,9 +46,17 @@ pub view ClassPhoto(pencils: [Pencil]) {
       <p class="absent">
         if @absent.is_empty() { "All present." } else { "Absent: {@absent.join(", ")}." }
       </p>
-      <button class="primary" aria-describedby="verdict" autofocus on.click={play.start(@rematch)}>
-        "Rematch, with {@rematch.first.title} first"
-      </button>
+      <div class="row">
+        <button on.click={set_aside(true)}>"See the desk"</button>
+        <button
+          class="primary"
+          aria-describedby="verdict"
+          autofocus
+          on.click={play.start(@rematch)}
+        >
+          "Rematch, with {@rematch.first.title} first"
+        </button>
+      </div>
     </section>
   }
 }

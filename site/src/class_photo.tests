@@ -1,5 +1,5 @@
-import test_tabs { BrowserTab, becomes_true, css, open_tab, wait }
-import ./helpers { flick, lengths, news, start_duel, throw_duel, two_friends }
+import test_tabs { BrowserTab, becomes_true, css, open_tab, role, wait }
+import ./helpers { flick, is_in_view, lengths, news, scene, start_duel, throw_duel, two_friends }
 
 with test_tabs
 
@@ -106,4 +106,41 @@ test "after the end, the notebook says so in place of its instructions and its c
   if is_at_bell { dawdle(tab, 12) } else { throw_duel(tab) }
   expect tab.is_visible("The duel is over") and tab.is_visible("Time’s up") == is_at_bell
   expect not tab.has_text(notebook, "How to flick") and not tab.has_text(notebook, "until the bell")
+}
+
+test "the result can be put aside to see the whole desk, where nothing can be flicked" {
+  set_time_limit(120s)
+  (width, height) = each((1280, 800), (375, 667), (667, 320))
+  tab = two_friends()
+  tab.resize(width, height)
+  tab.set_frame_rate(10)
+  throw_duel(tab)
+  expect result_of(tab)[0] == "Blue wins!" and not tab.is_visible("Show the result")
+  ended = scene(tab)
+  tab.click("See the desk")
+  expect result_of(tab).is_empty() and is_in_view(tab, ".desk-top, .controls button", height)
+
+  // This pulls from where Blue's 2B lies, which is elsewhere in the upright picture.
+  (x, y) = if width < height { (138.0, -205.0) } else { (205.0, 138.0) }
+  tab.point_at(role(:img, "The desk"), x, y)
+  tab.pointer_down()
+  tab.point_at(role(:img, "The desk"), 0.0, 0.0)
+  tab.pointer_up()
+  expect tab.is_disabled("Blue 2B") and scene(tab) == ended
+  tab.click("Show the result")
+  expect tab.is_visible("Blue wins!") and is_in_view(tab, ".photo > *", height)
+}
+
+test "the keyboard can put the result aside and bring it back, and the next duel's shows anyway" {
+  tab = two_friends()
+  throw_duel(tab)
+  wait(2s)
+  tab.press_in("See the desk", "enter")
+  expect tab.is_focused("Show the result")
+  tab.press("enter")
+  expect tab.is_focused("Rematch, with Blue first")
+  tab.press_in("See the desk", "enter")
+  start_duel(tab, "A friend")
+  throw_duel(tab)
+  expect result_of(tab)[0] == "Blue wins!"
 }

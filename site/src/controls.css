@@ -1,5 +1,6 @@
 /* The instructions and the sliders are the same height, so that nothing jumps as a drag begins. */
 .controls { min-height: 12.5rem }
+.controls.over { min-height: 0 }
 
 ol {
   display: grid;

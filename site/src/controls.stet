@@ -1,5 +1,6 @@
 // The sliders, which set a flick exactly, and work from the keyboard.
 import ./aiming
+import ./class_photo { ResultRecall }
 import ./play
 import ./rules/aim
 import ./rules/duel { Flick }
@@ -7,9 +8,10 @@ import ./rules/sharpening { cost, strength_limit }
 import ./words
 
 pub view Controls() {
-  <section class="controls" id="controls" aria-label="Your flick">
+  <section class="controls" class.over={play.duel.is_over()} id="controls" aria-label="Your flick">
     if play.duel.is_over() {
       <h2>"The duel is over"</h2>
+      <ResultRecall/>
     } else if aiming.draft is some(flick) {
       <Sliders key={flick.pencil} flick={flick}/>
     } else {
