@@ -1,4 +1,5 @@
 // One rigid thing that slides and spins. Units are millimeters, grams, seconds and radians.
+import math { pi }
 import ./vector { Vector }
 
 const finger_mass = 9.0
@@ -26,6 +27,9 @@ pub fn Shape.reach(self) -> F64 { @half_spine + @radius }
 pub fn Shape.spread(self) -> F64 { @half_spine * @half_spine / 3.0 + @radius * @radius / 2.0 }
 
 pub fn Motion.is_still(self) -> Bool { @velocity.x == 0.0 and @velocity.y == 0.0 and @spin == 0.0 }
+
+// Lying just as this does, but as seen from the other end of the desk.
+pub fn Motion.opposite(self) -> Motion { Motion { center: -@center, angle: @angle + pi } }
 
 pub fn Motion.velocity_at(self, point: Vector) -> Vector {
   @velocity + (point - @center).quarter_turned() * @spin

@@ -2,6 +2,9 @@
 import ./body { Body }
 import ./vector { Vector }
 
+// Two bodies that just touch can seem to overlap by this much, since sines and cosines are rounded.
+const rounding = 1e-9
+
 // `normal` points from the first body toward the second.
 pub data Contact { point: Vector, normal: Vector, depth: F64 }
 
@@ -19,6 +22,28 @@ fn Spine.at(self, along: F64) -> Vector { @center + @axis * along }
 
 fn Spine.nearest(self, point: Vector) -> Vector {
   @at((point - @center).dot(@axis).clamp(-@half, @half))
+}
+
+fn Spine.ends(self) -> List<Vector> { [@at(-@half), @at(@half)] }
+
+// Whether its ends are on opposite sides of the other's line, and not just by rounding.
+fn Spine.straddles(self, other: Spine) -> Bool {
+  sides = @ends().map(end => other.axis.cross(end - other.center))
+  sides.any(side => side < -rounding) and sides.any(side => side > rounding)
+}
+
+fn Spine.has_end_within(self, distance: F64, other: Spine) -> Bool {
+  @ends().any(end => (other.nearest(end) - end).length() < distance)
+}
+
+// Whether two bodies do more than touch. Unlike `between`, this sees ones that cross or lie right
+// on top of each other, which sliding never leads to, but putting a pencil down could.
+pub fn is_overlapping(first: Body, second: Body) -> Bool {
+  (spine, other) = (Spine(first), Spine(second))
+  clearance = first.shape.radius + second.shape.radius - rounding
+  (spine.straddles(other) and other.straddles(spine))
+    or spine.has_end_within(clearance, other)
+    or other.has_end_within(clearance, spine)
 }
 
 // Spines that don't cross are closest at an end of one of them, so there are four places to try.

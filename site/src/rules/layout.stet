@@ -1,8 +1,8 @@
 // The desks to play on. Each is the same from either side, so that neither player is favored.
-import math { pi }
 import ./body { Motion }
 import ./clutter { Kind, Thing }
 import ./pencil { Grade, Pencil }
+import ./place { usual_place }
 import ./vector { Vector }
 
 pub table Layout | title: Str  | blurb: Str {
@@ -15,12 +15,8 @@ fn lying(x: F64, y: F64, degrees: F64 = 0.0) -> Motion {
   Motion { center: Vector { x, y }, angle: degrees.to_radians() }
 }
 
-fn opposite(motion: Motion) -> Motion {
-  Motion { center: -motion.center, angle: motion.angle + pi }
-}
-
 fn pair(kind: Kind, motion: Motion) -> List<Thing> {
-  [Thing { kind, motion }, Thing { kind, motion: opposite(motion) }]
+  [Thing { kind, motion }, Thing { kind, motion: motion.opposite() }]
 }
 
 fn centerpiece(kind: Kind, degrees: F64 = 0.0) -> List<Thing> {
@@ -42,13 +38,7 @@ pub fn Layout.clutter(self) -> List<Thing> {
   }
 }
 
-table red_start(grade: Grade) -> Motion {
-  :soft   => lying(-205.0, -138.0, degrees: -18.0)
-  :medium => lying(-180.0, 0.0, degrees: -90.0)
-  :hard   => lying(-205.0, 138.0, degrees: 18.0)
-}
-
 pub fn starting_pencils() -> List<Pencil> {
-  Grade.all.map(grade => Pencil { side: :red, grade, motion: red_start(grade) })
-    + Grade.all.map(grade => Pencil { side: :blue, grade, motion: opposite(red_start(grade)) })
+  Grade.all.map(grade => usual_place(grade).pencil(:red, grade))
+    + Grade.all.map(grade => usual_place(grade).pencil(:blue, grade))
 }
