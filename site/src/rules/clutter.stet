@@ -12,6 +12,16 @@ pub table Kind | half_spine: F64 | radius: F64 | mass: F64? | friction: F64 | bo
   bottle_cap   | 0.0             | 14.0        | 3.0        | 600.0         | 0.8
 }
 
+pub table Kind.title(self) -> Str {
+  :ink_pot => "the ink pot"
+  :apple => "an apple"
+  :pencil_case => "the pencil case"
+  :eraser => "an eraser"
+  :glue_stick => "a glue stick"
+  :tape => "the tape"
+  :bottle_cap => "a bottle cap"
+}
+
 pub data Thing { kind: Kind, motion: Motion }
 
 pub fn Thing.body(self) -> Body {

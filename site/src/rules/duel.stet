@@ -1,9 +1,11 @@
-// A duel. Its pencils can only change through `flick` and `tick`, whoever is playing.
+// A duel. Its pencils can only change through `put_down`, `flick` and `tick`, whoever is playing.
 import ./body { Body }
 import ./clutter { Thing }
+import ./contact { is_overlapping }
 import ./desk { Knock }
-import ./layout { Layout, starting_pencils }
+import ./layout { Layout, Opening, starting_pencils }
 import ./pencil { Pencil, Side, Spot }
+import ./place { Place, is_in_own_zone }
 import ./sharpening { Strength, cost, strength_limit, stub_length }
 import ./vector { Vector }
 
@@ -35,15 +37,39 @@ pub fn heading_of(direction: Vector) -> Heading {
 }
 
 pub type Duel {
+  // One that's waiting to be put down is kept at its usual place, but is in nothing's way.
   pub readonly pencils: List<Pencil>,
   pub readonly clutter: List<Thing>,
   pub readonly turn: Side,
+  pub readonly down_count: Int,
   pub readonly flicks_left: Int = flicks_before_bell,
   pub readonly is_moving: Bool = false,
 }
   claim @pencils.size == pencil_count
   claim 0 <= @flicks_left <= flicks_before_bell
+  claim 0 <= @down_count <= pencil_count
+  claim every id, pencil in @pencils { (pencil.side == :red) == (id < 3) }
+  // Until all six are down, nothing has been flicked, sharpened or lost.
+  claim if @down_count < 6 {
+    @flicks_left == 24
+      and not @is_moving
+      and every pencil in @pencils { pencil.length == 150 and is_in_own_zone(pencil) }
+  }
   claim every method { nothing_comes_back(old self, self) }
+  claim every method { only_flicks_move(old self, self) }
+
+// Unless a flick begins or is under way, what's on the desk stays there, just as it lies.
+pub spec fn only_flicks_move(before: Duel, after: Duel) -> Bool {
+  if not before.is_moving and after.flicks_left == before.flicks_left {
+    not after.is_moving
+      and identical(after.clutter, before.clutter)
+      and every id in 0..pencil_count {
+        if before.is_down(id) {
+          after.is_down(id) and identical(after.pencils[id], before.pencils[id])
+        }
+      }
+  }
+}
 
 // No pencil grows, changes sides or returns from the floor, and the bell is never put back.
 pub spec fn nothing_comes_back(before: Duel, after: Duel) -> Bool {
@@ -53,13 +79,100 @@ pub spec fn nothing_comes_back(before: Duel, after: Duel) -> Bool {
   }
 }
 
-pub fn Duel.new(layout: Layout, first: Side) -> Duel {
+pub fn Duel.new(layout: Layout, first: Side, opening: Opening = :usual) -> Duel {
+  claim result.down_count == if opening == :usual { 6 } else { 0 }
   claim result.turn == first and result.flicks_left == 24 and not result.is_moving
   claim every id, pencil in result.pencils {
     pencil.length == 150 and pencil.is_on_desk() and (pencil.side == :red) == (id < 3)
   }
 
-  Duel { pencils: starting_pencils(), clutter: layout.clutter(), turn: first }
+  down_count = if opening == :usual { pencil_count } else { 0 }
+  Duel { pencils: starting_pencils(), clutter: layout.clutter(), turn: first, down_count }
+}
+
+pub fn Duel.is_placing(self) -> Bool { @down_count < pencil_count }
+
+// The sides take turns, so the one that's to play is never ahead.
+pub fn Duel.is_down(self, id: PencilId) -> Bool {
+  claim @is_placing() or result
+  claim @down_count > 0 or not result
+
+  id % 3 < (@down_count + (if @pencils[id].side == @turn { 0 } else { 1 })) / 2
+}
+
+// The pencil that's next to be put down: both 2Bs, then both HBs, then both 2Hs.
+pub fn Duel.in_hand(self) -> PencilId? {
+  claim (result is none) == (@down_count == 6)
+  claim if result is some(id) {
+    @pencils[id].side == @turn and id % 3 == @down_count / 2 and not @is_down(id)
+  }
+
+  if not @is_placing() { return none }
+  3 * Int(@turn) + @down_count / 2
+}
+
+// The pencil in hand, as it would lie at this place.
+pub fn Duel.held_at(self, place: Place) -> Pencil? {
+  held = @pencils[try @in_hand()]
+  place.pencil(held.side, held.grade)
+}
+
+pub spec fn is_clear_of_all(pencil: Pencil, duel: Duel) -> Bool {
+  (every thing in duel.clutter { not is_overlapping(pencil.body(), thing.body()) })
+    and every id in 0..pencil_count {
+      not duel.is_down(id) or not is_overlapping(pencil.body(), duel.pencils[id].body())
+    }
+}
+
+// The name of something on the desk that this pencil would overlap.
+pub fn Duel.obstacle_to(self, pencil: Pencil) -> Text? {
+  claim (result is none) == is_clear_of_all(pencil, self)
+
+  for thing in @clutter {
+    if is_overlapping(pencil.body(), thing.body()) { return thing.kind.title() }
+  }
+
+  for id in 0..pencil_count {
+    other = @pencils[id]
+    if @is_down(id) and is_overlapping(pencil.body(), other.body()) { return other.name() }
+  }
+
+  none
+}
+
+pub fn Duel.allows_place(self, place: Place) -> Bool {
+  claim result == (@held_at(place) is some(held) and is_clear_of_all(held, self))
+
+  @held_at(place) is some(pencil) and @obstacle_to(pencil) is none
+}
+
+// Puts down the pencil in hand, and passes the turn. Returns false if that isn't allowed.
+pub fn Duel.put_down(edit self, place: Place) -> Bool {
+  claim result == old @allows_place(place)
+  claim if result { has_put_down(old self, self, place) } else { identical(self, old self) }
+
+  if not @allows_place(place) { return false }
+  id = @in_hand() else panic("there's no pencil in hand")
+  @pencils[id] = place.pencil(@pencils[id].side, @pencils[id].grade)
+  @down_count += 1
+  @turn = @turn.other()
+  true
+}
+
+// One more pencil is down, at this place in its own zone and overlapping nothing. It was free, and
+// nothing was pushed aside.
+pub spec fn has_put_down(before: Duel, after: Duel, place: Place) -> Bool {
+  before.in_hand() is some(id)
+    and identical(after.pencils[id], place.pencil(before.turn, before.pencils[id].grade))
+    and is_in_own_zone(after.pencils[id])
+    and is_clear_of_all(after.pencils[id], before)
+    and after.down_count == before.down_count + 1
+    and after.turn != before.turn
+    and after.flicks_left == 24
+    and only_flicks_move(before, after)
+    and every other in 0..pencil_count {
+      after.is_down(other) == (other == id or before.is_down(other))
+    }
 }
 
 pub fn Duel.has_pencils(self, side: Side) -> Bool {
@@ -72,12 +185,14 @@ pub fn Duel.is_over(self) -> Bool {
   }
 
   claim result == (not @is_moving and (@flicks_left == 0 or is_wiped_out))
+  claim @down_count == 6 or not result
 
   not @is_moving and (@flicks_left == 0 or not @has_pencils(:red) or not @has_pencils(:blue))
 }
 
 pub fn Duel.can_flick(self, id: PencilId) -> Bool {
-  not @is_moving and not @is_over() and @pencils[id].side == @turn and @pencils[id].is_on_desk()
+  is_ready = not @is_placing() and not @is_moving and not @is_over()
+  is_ready and @pencils[id].side == @turn and @pencils[id].is_on_desk()
 }
 
 pub fn Duel.allows(self, flick: Flick) -> Bool {
@@ -88,11 +203,11 @@ pub fn Duel.allows(self, flick: Flick) -> Bool {
 // desk. Returns false if the flick isn't allowed.
 pub fn Duel.flick(edit self, flick: Flick) -> Bool {
   spec chosen = old @pencils[flick.pencil]
-  spec is_ready = not old @is_moving and not old @is_over()
+  spec is_ready = old @down_count == 6 and not old @is_moving and not old @is_over()
   spec can_pay = chosen.length - cost(flick.strength) >= stub_length
   claim result == (is_ready and chosen.side == old @turn and chosen.is_on_desk() and can_pay)
   claim if result { @flicks_left == old @flicks_left - 1 } else { identical(self, old self) }
-  claim if result { @is_moving and @turn == old @turn }
+  claim if result { @is_moving and @turn == old @turn and @down_count == 6 }
 
   // The pencil that's flicked pays exactly the price, and no other pays anything.
   claim every id, pencil in old @pencils {
@@ -142,7 +257,7 @@ pub fn Duel.tick(edit self) -> List<Knock> {
   }
 
   claim every id, pencil in old @pencils { pencil.is_on_desk() or not @pencils[id].is_on_desk() }
-  claim @flicks_left == old @flicks_left
+  claim @flicks_left == old @flicks_left and @down_count == old @down_count
   claim (@turn != old @turn) == (old @is_moving and not @is_moving)
   claim if not old @is_moving { identical(self, old self) }
 
@@ -168,7 +283,7 @@ pub fn Duel.tick(edit self) -> List<Knock> {
 
 pub fn Duel.settle(edit self) {
   claim not @is_moving and (@turn != old @turn) == old @is_moving
-  claim @flicks_left == old @flicks_left
+  claim @flicks_left == old @flicks_left and @down_count == old @down_count
   claim every id, pencil in old @pencils { @pencils[id].length == pencil.length }
 
   while @is_moving { _ = @tick() }

@@ -1,5 +1,6 @@
 import random { Rng }
 import ./body { Motion }
+import ./place { Across, Forward, Turn, usual_place }
 import ./ruler { deepest_overlap }
 import ./sharpening { Length }
 
@@ -212,4 +213,88 @@ test "a pencil that's turned between an apple and the pencil case sinks into nei
   duel.pencils[1].motion = resting(-30.507, 77.911, 1.56295)
   expect duel.flick(Flick { pencil: 1, spot: 69, heading: 198, strength: 14 })
   duel.watch()
+}
+
+fn at(forward: Forward, across: Across, turn: Turn) -> Place { Place { forward, across, turn } }
+
+fn Duel.held(self) -> Pencil { @pencils[@in_hand() else panic("all six are down")] }
+
+fn Duel.blocker(self, place: Place) -> Text? { @obstacle_to(try @held_at(place)) }
+
+fn Duel.put_rest_down(edit self) {
+  while @is_placing() { expect @put_down(usual_place(@held().grade)) }
+}
+
+test "six pencils put at their usual places make the usual duel, and none is flicked sooner" (
+  layout: Layout,
+  first: Side,
+) {
+  var duel = Duel(layout, first, opening: :own)
+  for stamp in ["2B", "HB", "2H"] {
+    for side in [first, first.other()] {
+      expect duel.held().name() == "{side.title} {stamp}" and not duel.is_over()
+      for id in 0..pencil_count { expect not duel.flick(nudge(id)) }
+      expect duel.put_down(usual_place(duel.held().grade))
+    }
+  }
+
+  expect duel == Duel(layout, first) and not duel.put_down(at(0, 0, 0))
+}
+
+test "a pencil may touch the ink pot, but not overlap it or lie across a bottle cap" (side: Side) {
+  var duel = Duel(:maths, side, opening: :own)
+  for forward in [220, 219] {
+    expect duel.blocker(at(forward, 0, 0)) == "the ink pot" and not duel.put_down(at(forward, 0, 0))
+  }
+
+  expect duel.put_down(at(218, 0, 0))
+  expect Duel(:art, side, opening: :own).blocker(at(220, -35, 0)) == "a bottle cap"
+}
+
+test "a pencil that's down is in the way, and one that's waiting isn't" (side: Side) {
+  var duel = Duel(:maths, side, opening: :own)
+  expect duel.put_down(at(100, 0, 0)) and duel.put_down(usual_place(:soft))
+  for place in [usual_place(:medium), at(100, 0, 0), at(100, 10, 0)] {
+    expect duel.blocker(place) == "{side.title} 2B" and not duel.put_down(place)
+  }
+
+  expect duel.put_down(at(100, 11, 0))
+}
+
+test "pencils that are put down touching, or on a corner, lie still while another is flicked" (
+  first: Side,
+) {
+  var duel = Duel(:maths, first, opening: :own)
+  for place in [at(0, 210, 0), at(218, 0, 0), at(0, 199, 0), at(68, 0, 0)] {
+    expect duel.put_down(place)
+  }
+
+  duel.put_rest_down()
+  (before, flicked) = (copy duel, 3 * Int(first) + 2)
+  duel.play(nudge(flicked))
+  for id in 0..pencil_count {
+    expect (duel.pencils[id] == before.pencils[id]) == (id != flicked)
+  }
+}
+
+test "wherever pencils are put, the ruler finds no overlap, and flicks from there end cleanly" (
+  layout: Layout,
+  seed: Int,
+) {
+  var rng = random.new(seed)
+  var duel = Duel(layout, :red, opening: :own)
+
+  // These are crowded, and square to each other, so that many cross and some just touch.
+  while duel.is_placing() {
+    _ = duel.put_down(at(rng.between(60, 220), rng.between(-4, 4) * 11, rng.between(-2, 2) * 90))
+      or duel.put_down(at(rng.between(0, 220), rng.between(-210, 210), rng.between(-180, 180)))
+  }
+
+  expect deepest_overlap(duel.bodies()) < 1e-5
+  for _ in 0..2 {
+    pencil: PencilId = rng.below(3) + 3 * Int(duel.turn)
+    spot = rng.between(-100, 100)
+    _ = duel.flick(Flick { pencil, spot, heading: rng.below(360), strength: rng.between(1, 100) })
+    duel.watch()
+  }
 }

@@ -11,6 +11,12 @@ pub table Layout | title: Str  | blurb: Str {
   lunch          | "Wet lunch" | "A pencil case and apples that won’t budge"
 }
 
+// How the pencils get onto the desk.
+pub table Opening | title: Str | blurb: Str {
+  usual | "Usual places" | "The pencils are laid out for you"
+  own | "Place your own" | "Take turns to put them down"
+}
+
 fn lying(x: F64, y: F64, degrees: F64 = 0.0) -> Motion {
   Motion { center: Vector { x, y }, angle: degrees.to_radians() }
 }
