@@ -18,13 +18,13 @@ spec fn has_removed_save() -> Bool {
 }
 
 pub fn save(game: Game) {
-  // The browser is given a text that reads back as this game's setup and flicks. The saved duel is
-  // removed exactly when that's refused.
+  // The browser is given a text that reads back as this game's setup, places and flicks. The saved
+  // duel is removed exactly when that's refused.
   claim any Storage.set(_, key, text) returned is_done {
     key == storage_key
       and is_done != has_removed_save()
       and text is some(written)
-      and json.spells(written, Transcript { setup: game.setup, flicks: game.flicks })
+      and json.spells(written, Transcript { setup: game.setup, places: game.places, flicks: game.flicks })
   }
 
   is_saved = Storage.set(:local, storage_key, json.encode(game.transcript()))

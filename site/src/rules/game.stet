@@ -3,16 +3,22 @@
 import json { Json }
 import ./computer { Level, Search }
 import ./desk { Knock }
-import ./duel { Duel, Flick, PencilId, nothing_comes_back }
-import ./layout { Layout }
+import ./duel { Duel, Flick, PencilId, has_put_down, nothing_comes_back, only_flicks_move }
+import ./layout { Layout, Opening }
 import ./pencil { Pencil, Side }
+import ./place { Place }
 import ./sharpening { cost }
 
 // `computer` is none when two friends are playing. Otherwise the computer plays Blue.
-pub data Setup { layout: Layout = :maths, computer: Level? = Level.daydreamer, first: Side = :red }
+pub data Setup {
+  layout: Layout = :maths,
+  computer: Level? = Level.daydreamer,
+  first: Side = :red,
+  opening: Opening = :usual,
+}
 
 // All that it takes to play a duel over again, since a flick always ends the same way.
-pub data Transcript { setup: Setup, flicks: List<Flick> }
+pub data Transcript { setup: Setup, places: List<Place> = [], flicks: List<Flick> }
 pub Transcript is Json { is_saved = true }
 
 pub type Game {
@@ -20,16 +26,20 @@ pub type Game {
   pub readonly duel: Duel,
   // Number 1 is the duel that greets a newcomer.
   pub readonly duel_number: Int = 1,
+  pub readonly places: List<Place> = [],
   pub readonly flicks: List<Flick> = [],
   // The pencils as they were before the latest flick.
   pub readonly earlier_pencils: List<Pencil> = [],
 }
-  // The flicks that are noted account for every turn and every millimeter that's been spent.
+  // The places and flicks that are noted account for every turn and every millimeter that's spent.
+  claim @duel.down_count == @places.size + (if @setup.opening == :usual { 6 } else { 0 })
   claim @duel.flicks_left == 24 - @flicks.size
   claim every id, pencil in @duel.pencils { pencil.length == 150 - spent(@flicks, id) }
-  claim (@duel.turn == @setup.first) == ((@flicks.size % 2 == 0) != @duel.is_moving)
+  claim (@duel.turn == @setup.first)
+    == (((@places.size + @flicks.size) % 2 == 0) != @duel.is_moving)
   claim every method { is_fair_step(old self, self) }
   claim every method except [start] { nothing_comes_back(old @duel, @duel) }
+  claim every method except [start] { only_flicks_move(old @duel, @duel) }
   // It's the real duel that's flicked or slid, and not a copy that has had extra turns.
   claim every method {
     before Duel.flick(duel, _) { identical(duel, old @duel) }
@@ -42,12 +52,23 @@ spec fn spent(flicks: [Flick], id: Int) -> Int {
   flicks.sum(flick => if flick.pencil == id { cost(flick.strength) } else { 0 })
 }
 
-// A duel changes only by an allowed flick, by its sliding, or by starting a new one.
+// A duel changes only by an allowed place, by an allowed flick, by its sliding, or by starting a
+// new one.
 pub spec fn is_fair_step(before: Game, after: Game) -> Bool {
   identical(after, before)
+    or has_placed(before, after)
     or has_flicked(before, after)
     or has_slid(before, after)
     or has_restarted(before, after)
+}
+
+spec fn has_placed(before: Game, after: Game) -> Bool {
+  after.places.last() is some(place)
+    and after.places == before.places + [place]
+    and has_put_down(before.duel, after.duel, place)
+    and after.flicks.is_empty()
+    and after.setup == before.setup
+    and after.duel_number == before.duel_number
 }
 
 spec fn has_flicked(before: Game, after: Game) -> Bool {
@@ -58,6 +79,7 @@ spec fn has_flicked(before: Game, after: Game) -> Bool {
     }
 
     is_noted = after.flicks == before.flicks + [flick]
+      and after.places == before.places
       and identical(after.earlier_pencils, before.duel.pencils)
     is_same_duel = after.setup == before.setup and after.duel_number == before.duel_number
     before.duel.allows(flick)
@@ -78,30 +100,52 @@ spec fn has_slid(before: Game, after: Game) -> Bool {
 spec fn has_restarted(before: Game, after: Game) -> Bool {
   after.duel_number == before.duel_number + 1
     and after.flicks.is_empty()
-    and identical(after.duel, Duel(after.setup.layout, after.setup.first))
+    and after.places.is_empty()
+    and identical(
+      after.duel,
+      Duel(after.setup.layout, after.setup.first, opening: after.setup.opening),
+    )
 }
 
 spec fn is_computers_pencil(game: Game, id: PencilId) -> Bool {
   game.setup.computer is not none and game.duel.pencils[id].side == :blue
 }
 
-pub fn Game.new(setup: Setup) -> Game { Game { setup, duel: Duel(setup.layout, setup.first) } }
+pub fn Game.new(setup: Setup) -> Game {
+  Game { setup, duel: Duel(setup.layout, setup.first, opening: setup.opening) }
+}
 
-pub fn Game.transcript(self) -> Transcript { Transcript { setup: @setup, flicks: @flicks } }
+pub fn Game.transcript(self) -> Transcript {
+  Transcript { setup: @setup, places: @places, flicks: @flicks }
+}
 
-// The game once all of these flicks have come to rest, or none if the rules refuse one of them.
+// The game once these pencils are down and these flicks have come to rest, or none if the rules
+// refuse one of them.
 pub fn Game.replay(transcript: Transcript) -> Game? {
   claim if result is some(game) {
-    game.setup == transcript.setup and game.flicks == transcript.flicks and not game.duel.is_moving
+    game.setup == transcript.setup
+      and game.places == transcript.places
+      and game.flicks == transcript.flicks
+      and not game.duel.is_moving
   }
 
   var game = Game { ..Game(transcript.setup), duel_number: 2 }
+  for place in transcript.places {
+    if not game.put_down(place) { return none }
+  }
+
   for flick in transcript.flicks {
     if not game.play(flick) { return none }
     game.duel.settle()
   }
 
   game
+}
+
+fn Game.put_down(edit self, place: Place) -> Bool {
+  if not @duel.put_down(place) { return false }
+  @places.push(place)
+  true
 }
 
 fn Game.play(edit self, flick: Flick) -> Bool {
@@ -125,6 +169,21 @@ pub fn Game.is_computers_turn(self) -> Bool {
     and not @duel.is_over()
 }
 
+spec fn is_computers_hand(game: Game) -> Bool {
+  game.duel.in_hand() is some(id) and is_computers_pencil(game, id)
+}
+
+pub fn Game.place_by_hand(edit self, place: Place) -> Bool {
+  claim result == (old @duel.allows_place(place) and not is_computers_hand(old self))
+  claim if result {
+    has_placed(old self, self) and @places.last() == place
+  } else {
+    identical(self, old self)
+  }
+
+  not @is_computers_turn() and @put_down(place)
+}
+
 pub fn Game.can_pick(self, id: PencilId) -> Bool {
   not @is_computers_turn() and @duel.can_flick(id)
 }
@@ -138,12 +197,12 @@ pub fn Game.flick_by_hand(edit self, flick: Flick) -> Bool {
 }
 
 pub fn Game.new_search(self, seed: Int) -> Search? {
-  claim (result is not none) == @is_computers_turn()
+  claim (result is not none) == (@is_computers_turn() and not @duel.is_placing())
   claim if result is some(search) {
     identical(search.duel, @duel) and search.level == @setup.computer and search.trials.is_empty()
   }
 
-  if not @is_computers_turn() { return none }
+  if not @is_computers_turn() or @duel.is_placing() { return none }
   Search(@duel, try @setup.computer, seed)
 }
 

@@ -1,3 +1,5 @@
+import ./pencil { Grade }
+import ./place { usual_place }
 import ./sharpening { Strength }
 
 fn Game.rest(edit self) {
@@ -12,13 +14,28 @@ fn backward(pencil: PencilId, strength: Strength) -> Flick {
   Flick { pencil, spot: 0, heading: if pencil < 3 { 180 } else { 0 }, strength }
 }
 
+// Each is listed twice, once for each side.
+fn corners() -> List<Place> {
+  [(0, -210), (0, 210), (220, 210), (0, 0)].flat_map(((forward, across)) => List.filled(2, Place {
+    forward,
+    across,
+    turn: 90,
+  }))
+}
+
 test "a transcript that's taken as a flick begins gives back the duel just as that flick ends" (
   setup: Setup,
+  places: List<Place>,
   flicks: List<Flick>,
 ) {
   var game = Game(Setup {})
   expect game.flick_by_hand(backward(1, 60))
   game.start(setup)
+  for place in places + corners() {
+    _ = game.put_down(place)
+    expect Game.replay(game.transcript()) == game
+  }
+
   for drawn in flicks[..min(flicks.size, 8)] {
     // Whichever pencil is drawn, its counterpart on the side to play is used.
     flick = Flick { ..drawn, pencil: drawn.pencil % 3 + 3 * Int(game.duel.turn) }
@@ -39,4 +56,29 @@ test "a transcript is refused for a flick out of turn, or of a fallen pencil" {
 test "a transcript is refused for a flick after the bell" {
   flicks = List.filled_by(25, i => backward(i % 2 * 3, 1))
   expect replays(flicks[..24]) and not replays(flicks)
+}
+
+fn replays_own(places: [Place], flicks: [Flick]) -> Bool {
+  Game.replay(Transcript { setup: Setup { opening: :own }, places, flicks }) is not none
+}
+
+test "a transcript is refused for a blocked place, a seventh, or a flick before the sixth" {
+  six = Grade.all.flat_map(grade => List.filled(2, usual_place(grade)))
+  expect replays_own(six, [backward(1, 1)])
+  for count in 0..6 {
+    expect replays_own(six[..count], [])
+    expect not replays_own(six[..count], [backward(count % 2 * 3, 1)])
+  }
+
+  expect not replays_own([six[0], six[0], six[0]], [])
+  expect not replays_own(six + [corners()[0]], [])
+}
+
+test "a transcript with the usual places can't have places of its own" {
+  expect Game.replay(Transcript { setup: Setup {}, places: [corners()[0]], flicks: [] }) is none
+}
+
+test "a person can't put down the computer's pencil" {
+  var game = Game(Setup { opening: :own })
+  expect game.place_by_hand(usual_place(:soft)) and not game.place_by_hand(usual_place(:soft))
 }
