@@ -8,6 +8,7 @@ import ./layout { Layout, Opening }
 import ./pencil { Pencil, Side }
 import ./place { Place }
 import ./sharpening { cost }
+import ./survey { Survey, is_full_survey }
 
 // `computer` is none when two friends are playing. Otherwise the computer plays Blue.
 pub data Setup {
@@ -182,6 +183,27 @@ pub fn Game.place_by_hand(edit self, place: Place) -> Bool {
   }
 
   not @is_computers_turn() and @put_down(place)
+}
+
+pub fn Game.survey(self, seed: Int) -> Survey? {
+  claim (result is not none) == is_computers_hand(self)
+  claim if result is some(survey) {
+    @setup.computer is some(level) and is_full_survey(survey, @duel, level)
+  }
+
+  if not @is_computers_turn() or not @duel.is_placing() { return none }
+  Survey(@duel, try @setup.computer, seed)
+}
+
+pub fn Game.place_by_computer(edit self, place: Place) -> Bool {
+  claim result == (old @duel.allows_place(place) and is_computers_hand(old self))
+  claim if result {
+    has_placed(old self, self) and @places.last() == place
+  } else {
+    identical(self, old self)
+  }
+
+  @is_computers_turn() and @put_down(place)
 }
 
 pub fn Game.can_pick(self, id: PencilId) -> Bool {

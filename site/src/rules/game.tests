@@ -78,7 +78,10 @@ test "a transcript with the usual places can't have places of its own" {
   expect Game.replay(Transcript { setup: Setup {}, places: [corners()[0]], flicks: [] }) is none
 }
 
-test "a person can't put down the computer's pencil" {
+test "a person can't put down the computer's pencil, nor the computer a person's" {
   var game = Game(Setup { opening: :own })
+  expect game.survey(1) is none and not game.place_by_computer(usual_place(:soft))
   expect game.place_by_hand(usual_place(:soft)) and not game.place_by_hand(usual_place(:soft))
+  expect game.new_search(1) is none
+  expect game.place_by_computer(game.survey(1)?.choice else panic("there's no survey"))
 }
