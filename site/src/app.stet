@@ -25,6 +25,7 @@ claim never uses Game.new except [Game.start, saving.opening_game]
 
 claim never uses saving.save except [
   current.start,
+  current.place_by_computer,
   current.flick_by_hand,
   current.flick_by_computer,
 ]
@@ -34,12 +35,18 @@ claim never uses Game.flick_by_hand except [aiming.let_go, Controls]
 
 // The computer thinks only about the duel that's being played.
 claim never uses Game.new_search except [play.new_search]
+claim never uses Game.survey except [play.survey]
 
 // The computer plays only what it has chosen from all the trials that its level promises.
 claim before Game.flick_by_computer(_, flick) {
   any Game.new_search(game, _) returned some(_) {
     any Search.choice(search) returned chosen { chosen == flick and is_full_search(search, game) }
   }
+}
+
+// It puts a pencil down only at the place that its survey found safest.
+claim before Game.place_by_computer(_, place) {
+  any Game.survey(_, _) returned some(survey) { survey.choice == place }
 }
 
 view Page() {

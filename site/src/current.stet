@@ -4,6 +4,7 @@
 import ./rules/desk { Knock }
 import ./rules/duel as duels { Duel, Flick }
 import ./rules/game as games { Setup, is_fair_step }
+import ./rules/place { Place }
 import ./saving
 
 pub var game = saving.opening_game()
@@ -15,6 +16,16 @@ pub fn start(setup: Setup) {
 
   @game.start(setup)
   saving.save(@game)
+}
+
+pub fn place_by_computer(place: Place) -> Bool {
+  claim is_fair_step(old @game, @game)
+  claim if result { @game.places == old @game.places + [place] }
+  claim result == any saving.save(saved) returned _ { identical(saved, @game) }
+
+  is_placed = @game.place_by_computer(place)
+  if is_placed { saving.save(@game) }
+  is_placed
 }
 
 pub fn flick_by_hand(flick: Flick) -> Bool {

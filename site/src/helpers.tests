@@ -24,6 +24,10 @@ pub fn lengths(tab: BrowserTab) -> Text { tab.texts(css(".member .length")).join
 pub fn news(tab: BrowserTab) -> List<Text> { tab.texts(css(".news > *")) }
 pub fn readings(tab: BrowserTab) -> List<Text> { tab.texts(css(".reading")) }
 
+pub fn held_placement(tab: BrowserTab) -> Text {
+  tab.attribute(css(".held"), "transform") else panic("there's no pencil in hand")
+}
+
 // All that the page shows of a duel: the news, the notebook's figures, and where everything lies.
 pub fn scene(tab: BrowserTab) -> List<Text> {
   var shown = tab.texts(css(".news > *, .team h2, .member .length, .bell p"))

@@ -1,10 +1,12 @@
 // The lines above the desk, which say whose turn it is and what has just happened.
+import ./placing
 import ./play
 import ./words
 
 fn headline() -> Text {
   if play.duel.is_over() { return "Pencils down!" }
   if play.is_thinking { return "Blue is thinking" }
+  if placing.held is some(pencil) { return "{pencil.side.title} to place {pencil.grade.stamp}" }
   if play.duel.is_moving {
     "{play.duel.turn.title} flicks…"
   } else {
@@ -13,6 +15,11 @@ fn headline() -> Text {
 }
 
 fn detail() -> Text {
+  if placing.held is some(pencil) {
+    if play.is_thinking { return "It’s finding a place for its {pencil.grade.stamp}." }
+    return "Move it in your zone, and press Put down."
+  }
+
   if not play.earlier_pencils.is_empty() {
     return words.report(play.earlier_pencils, play.duel.pencils)
   }

@@ -44,6 +44,9 @@
   opacity: 0.3;
 }
 
+.waiting svg { opacity: 0.55 }
+.waiting .length { font-style: italic }
+
 .length {
   font-variant-numeric: tabular-nums;
   text-align: end;

@@ -50,6 +50,7 @@ view Member(id: PencilId) {
   <button
     class="plain member"
     class.out={not @pencil.is_on_desk()}
+    class.waiting={not play.duel.is_down(id)}
     aria-label={@pencil.name()}
     aria-describedby="length-{id}"
     aria-pressed={aiming.draft?.pencil == id}
@@ -64,7 +65,7 @@ view Member(id: PencilId) {
       </g>
     </svg>
     <span class="length" id="length-{id}">
-      if @pencil.is_on_desk() { "{@pencil.length} mm" } else { "fell" }
+      if not play.duel.is_down(id) { "waiting" } else if @pencil.is_on_desk() { "{@pencil.length} mm" } else { "fell" }
     </span>
   </button>
 }

@@ -17,6 +17,7 @@ pub view Pieces(duel: Duel) {
     </Piece>
   }
   for id, pencil in duel.pencils key id {
+    if not duel.is_down(id) { continue }
     <Piece name={pencil.name()} body={pencil.body()} outline={pencil_art.outline(pencil.length)}>
       <PencilArt pencil={pencil}/>
     </Piece>

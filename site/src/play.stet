@@ -5,7 +5,9 @@ import ./rules/computer { Search, Trial }
 import ./rules/desk { tick_seconds }
 import ./rules/duel as duels { Flick, PencilId }
 import ./rules/game as games { Game, Setup }
+import ./rules/place { Place }
 import ./rules/sharpening { cost }
+import ./rules/survey as surveys { Survey }
 import ./sound
 
 const trials_a_frame = 3
@@ -20,6 +22,10 @@ pub live is_thinking = current.game.is_computers_turn()
 pub var trials: List<Trial> = []
 pub var intention: Flick? = none
 
+// The same, for a pencil that it's placing.
+pub var tried_places: List<Place> = []
+pub var intended_place: Place? = none
+
 pub fn start(chosen: Setup) {
   current.start(chosen)
   litter.sweep()
@@ -29,6 +35,8 @@ pub fn start(chosen: Setup) {
 fn forget_thoughts() {
   @trials = []
   @intention = none
+  @tried_places = []
+  @intended_place = none
 }
 
 pub fn can_pick(id: PencilId) -> Bool { current.game.can_pick(id) }
@@ -84,10 +92,30 @@ pub fn new_search(seed: Int) -> Search? {
   current.game.new_search(seed)
 }
 
+pub fn survey(seed: Int) -> Survey? {
+  claim every Game.survey(game, _) returned _ { identical(game, current.game) }
+
+  current.game.survey(seed)
+}
+
+// Places are quick to try, so this waits for no frames, and takes as long on a slow screen.
+task choose_place {
+  run while @is_thinking and @duel.is_placing()
+  restart on @duel_number
+
+  found = survey(Random.below(1_000_000_000)) else return
+  @tried_places = found.places
+  await sleep(900ms)
+  @intended_place = found.choice
+  await sleep(700ms)
+  forget_thoughts()
+  _ = current.place_by_computer(found.choice)
+}
+
 // The trials are spread over frames, so that the page never stalls. The pauses are for the
 // onlooker.
 task think {
-  run while @is_thinking
+  run while @is_thinking and not @duel.is_placing()
   restart on @duel_number
 
   var search = new_search(Random.below(1_000_000_000)) else return

@@ -3,8 +3,10 @@ import ./aiming
 import ./art/desktop { Desktop }
 import ./camera { Camera }
 import ./guide { Ghosts, Guide, Halos, Hint, Trials }
+import ./hand { Hand, Zone }
 import ./litter { Flashes, Shavings }
 import ./pieces { Pieces }
+import ./placing
 import ./play
 
 // How far from a pencil a press may land, in millimeters.
@@ -54,11 +56,13 @@ pub view Stage() {
     >
       <g transform="rotate({@camera.degrees})">
         <Desktop/>
+        if placing.held is some(pencil) { <Zone pencil={pencil}/> }
         <Shavings/>
         <Halos/>
         <Trials/>
         if @aimed is some(flick) { <Ghosts flick={flick}/> }
         <Pieces duel={play.duel}/>
+        if placing.held is some(pencil) { <Hand pencil={pencil}/> }
         <Flashes/>
         if @is_newcomer and @aimed is none { <Hint camera={@camera}/> }
         if @aimed is some(flick) { <Guide flick={flick} camera={@camera}/> }

@@ -1,0 +1,58 @@
+import json
+import test_tabs { BrowserTab, becomes_true, css, open_tab, wait }
+import ./helpers { held_placement, lengths, news, placement_of, start_duel }
+
+with test_tabs
+
+// A saved duel on Wet lunch, with no pencil down.
+fn unplaced(computer: Str, first: Str) -> BrowserTab {
+  tab = open_tab("/")
+  setup = json.fill(`{"layout":"lunch","computer":?,"first":?,"opening":"own"}`, computer, first)
+  tab.store(:local, "duel", "\{\"setup\":{setup},\"flicks\":[]}")
+  tab.reload()
+  tab
+}
+
+test "the desk begins with its clutter, the opener's zone, and its 2B in hand at the usual place" {
+  tab = unplaced("prefect", "red")
+  expect news(tab)[0] == "Red to place 2B" and tab.count(css("[data-piece]")) == 5
+  expect held_placement(tab) == "translate(-205.0 -138.0) rotate(-18.0)"
+  zone = ["x", "y", "width", "height"].filter_map(name => tab.attribute(css(".zone"), name))
+  expect zone == ["-320", "-210", "220", "420"]
+  expect lengths(tab) == "waiting, waiting, waiting, waiting, waiting, waiting"
+  expect tab.texts(css(".total")) == ["450 mm", "450 mm"]
+  expect tab.count(css(".out, .halo, .hint")) == 0 and tab.is_disabled("Red 2B")
+}
+
+test "the computer tries its level's number of places, and puts one pencil down within 3 s" {
+  (level, promised) = each(("daydreamer", 4), ("classmate", 20), ("prefect", 200))
+  tab = unplaced(level, "blue")
+  tab.set_frame_rate(2)
+  expect news(tab) == ["Blue is thinking", "It’s finding a place for its 2B."]
+  expect tab.count(css(".tried")) == promised and tab.attribute(css(".zone"), "x") == "100"
+  wait(1s)
+  intended = held_placement(tab)
+  expect becomes_true(2s, () => news(tab)[0] == "Red to place 2B")
+  wait(10s)
+  expect lengths(tab) == "waiting, waiting, waiting, 150 mm, waiting, waiting"
+  expect placement_of(tab, "Blue 2B") == intended and tab.count(css(".tried")) == 0
+}
+
+test "the computer's places vary from duel to duel" {
+  var seen = Set<Text>()
+  for _ in 0..3 {
+    tab = unplaced("prefect", "blue")
+    wait(3s)
+    seen.add(placement_of(tab, "Blue 2B"))
+  }
+
+  expect seen.size == 3
+}
+
+test "a new duel drops the place that the computer was choosing" {
+  tab = unplaced("prefect", "blue")
+  wait(each(100ms, 1s))
+  start_duel(tab, "Prefect")
+  wait(5s)
+  expect news(tab)[0] == "Red to flick" and tab.count(css(".tried, .zone, .in-hand")) == 0
+}
