@@ -2,7 +2,7 @@ import icons { Icon }
 import widgets/tooltips { Tooltips }
 import ./aiming
 import ./class_photo { ClassPhoto }
-import ./controls { Controls }
+import ./controls { Controls, PutDown }
 import ./current
 import ./new_duel { NewDuel }
 import ./news { News }
@@ -25,6 +25,7 @@ claim never uses Game.new except [Game.start, saving.opening_game]
 
 claim never uses saving.save except [
   current.start,
+  current.place_by_hand,
   current.place_by_computer,
   current.flick_by_hand,
   current.flick_by_computer,
@@ -32,6 +33,9 @@ claim never uses saving.save except [
 
 // A person flicks only by letting go of a pull, or from the sliders' form.
 claim never uses Game.flick_by_hand except [aiming.let_go, Controls]
+
+// A person's pencil is placed only by the Put down button.
+claim never uses Game.place_by_hand except [PutDown]
 
 // The computer thinks only about the duel that's being played.
 claim never uses Game.new_search except [play.new_search]

@@ -16,6 +16,27 @@ form {
   gap: 0.2rem;
 }
 
+/* This fits below the whole picture on a phone, and keeps its height in the computer's turn. */
+#place {
+  display: grid;
+  align-content: start;
+  gap: 0.05rem;
+  min-height: 11.3rem;
+}
+
+#place + .aside { margin-top: 0.5rem }
+
+#place h2 span {
+  color: var(--side);
+  white-space: nowrap;
+}
+
+#obstacle {
+  color: #a8430b;
+  font-size: 0.8rem;
+  white-space: nowrap;
+}
+
 .slider {
   display: grid;
   grid-template-columns: auto 1fr;

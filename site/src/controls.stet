@@ -1,17 +1,22 @@
-// The sliders, which set a flick exactly, and work from the keyboard.
+// The sliders, which set a place or a flick exactly, and work from the keyboard.
 import ./aiming
 import ./class_photo { ResultRecall }
+import ./placing
 import ./play
 import ./rules/aim
 import ./rules/duel { Flick }
+import ./rules/pencil { Pencil }
+import ./rules/place { Place, most_across, most_forward }
 import ./rules/sharpening { cost, strength_limit }
 import ./words
 
 pub view Controls() {
-  <section class="controls" class.over={play.duel.is_over()} id="controls" aria-label="Your flick">
+  <section class="controls" class.over={play.duel.is_over()} id="controls" aria-label={if play.duel.is_placing() { "Placing" } else { "Your flick" }}>
     if play.duel.is_over() {
       <h2>"The duel is over"</h2>
       <ResultRecall/>
+    } else if placing.held is some(pencil) {
+      <Placing pencil={pencil}/>
     } else if aiming.draft is some(flick) {
       <Sliders key={flick.pencil} flick={flick}/>
     } else {
@@ -24,6 +29,68 @@ pub view Controls() {
       <p class="aside">"Or pick a pencil below, and use sliders."</p>
     }
   </section>
+}
+
+// This isn't a form, since Enter on a slider would then put the pencil down.
+view Placing(pencil: Pencil) {
+  <div id="place">
+    <h2 class={pencil.side.name}>
+      <span>{pencil.name()}</span>
+      <small id="obstacle" role="status">
+        if placing.obstacle is some(name) { "Blocked by {name}" }
+      </small>
+    </h2>
+    if placing.movable is some(place) {
+      <PlaceSliders place={place}/>
+      <PutDown/>
+    } else {
+      <p>"The computer is placing its pencil."</p>
+    }
+  </div>
+  <p class="aside">
+    "Drag the pencil or tap the desk, and turn it by its handle. "
+    "Its dot stays in the dashed zone, and it can’t overlap anything. Put down is final."
+  </p>
+}
+
+view PlaceSliders(place: Place) {
+  <Slider
+    label="Forward"
+    min="0"
+    max={most_forward}
+    amount={place.forward}
+    reading="{place.forward} mm"
+    on.slide={placing.slide_to(value, place.across, place.turn)}
+  />
+  <Slider
+    label="Across"
+    min={-most_across}
+    max={most_across}
+    amount={place.across}
+    reading={words.across(place.across)}
+    on.slide={placing.slide_to(place.forward, value, place.turn)}
+  />
+  <Slider
+    label="Turn"
+    min="-180"
+    max="180"
+    amount={place.turn}
+    reading={words.turn(place.turn)}
+    on.slide={placing.slide_to(place.forward, place.across, value)}
+  />
+}
+
+// It's never `disabled`, which would lose it the focus when the next pencil starts out blocked.
+// The second half of a mouse's double click would put down the other side's pencil, for good.
+pub view PutDown() {
+  <button
+    class="primary"
+    aria-disabled={placing.obstacle is not none}
+    aria-describedby="obstacle"
+    on.click={if event.touch or event.click_count != 2 { placing.put_down() }}
+  >
+    "Put down"
+  </button>
 }
 
 view Sliders(flick: Flick) {

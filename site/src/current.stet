@@ -18,6 +18,16 @@ pub fn start(setup: Setup) {
   saving.save(@game)
 }
 
+pub fn place_by_hand(place: Place) -> Bool {
+  claim is_fair_step(old @game, @game)
+  claim if result { @game.places == old @game.places + [place] }
+  claim result == any saving.save(saved) returned _ { identical(saved, @game) }
+
+  is_placed = @game.place_by_hand(place)
+  if is_placed { saving.save(@game) }
+  is_placed
+}
+
 pub fn place_by_computer(place: Place) -> Bool {
   claim is_fair_step(old @game, @game)
   claim if result { @game.places == old @game.places + [place] }

@@ -35,7 +35,7 @@ pub view Hand(pencil: Pencil) {
     <g class="held" transform={placement(pencil.motion)}>
       <path class="rim" d={outline(pencil.length)}/>
       <PencilArt pencil={pencil}/>
-      if placing.obstacle is not none { <path class="cross" d="M-11-11l22 22m0-22l-22 22"/> }
+      if placing.obstacle is not none { <path class="cross" d="M-12-12l7 7M12-12l-7 7M-12 12l7-7M12 12l-7-7"/> }
     </g>
   </g>
 }

@@ -5,18 +5,19 @@ pub fn placement_of(tab: BrowserTab, name: Str) -> Text {
   tab.attribute(css("[data-piece='{name}'] > g"), "transform") else panic("it isn't drawn")
 }
 
-pub fn start_duel(tab: BrowserTab, opponent: Str, desk: Str = "Maths") {
+pub fn start_duel(tab: BrowserTab, opponent: Str, desk: Str = "Maths", opening: Str = "Usual places") {
   tab.click("New duel")
   tab.click(opponent)
   tab.click(desk)
+  tab.click(opening)
   tab.click("Start")
 }
 
 // Sound needs a real browser, which is slower. The tests that play the computer leave it on.
-pub fn two_friends() -> BrowserTab {
+pub fn two_friends(opening: Str = "Usual places") -> BrowserTab {
   tab = open_tab("/")
   if tab.attribute("Sound", "aria-pressed") == "true" { tab.click("Sound") }
-  start_duel(tab, "A friend")
+  start_duel(tab, "A friend", opening: opening)
   tab
 }
 
@@ -70,4 +71,22 @@ pub fn throw_duel(tab: BrowserTab) {
     if grade != "2B" { flick(tab, "Blue HB", 1) }
     flick(tab, "Red {grade}", 100, swerve: -180)
   }
+}
+
+pub fn two_friends_placing() -> BrowserTab { two_friends(opening: "Place your own") }
+
+// Sets the pencil in hand with the sliders.
+pub fn hold_at(tab: BrowserTab, forward: Int, across: Int, turn: Int) {
+  tab.type("Forward", "{forward}")
+  tab.type("Across", "{across}")
+  tab.type("Turn", "{turn}")
+}
+
+pub fn put_at(tab: BrowserTab, forward: Int, across: Int, turn: Int) {
+  hold_at(tab, forward, across, turn)
+  tab.click("Put down")
+}
+
+pub fn put_usually(tab: BrowserTab, count: Int) {
+  for _ in 0..count { tab.click("Put down") }
 }

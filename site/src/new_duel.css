@@ -1,3 +1,6 @@
+/* This leaves Start in view on a small phone. */
+form { gap: clamp(0.4rem, 1.2vh, 1rem) }
+
 fieldset {
   display: grid;
   align-items: stretch;
@@ -6,6 +9,7 @@ fieldset {
 
 .opponents { grid-template-columns: repeat(auto-fit, minmax(7.5rem, 1fr)) }
 .desks { grid-template-columns: repeat(3, minmax(0, 1fr)) }
+.openings { grid-template-columns: repeat(2, minmax(0, 1fr)) }
 
 legend { font: italic 1.1rem var(--font-heading) }
 

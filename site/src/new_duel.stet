@@ -1,21 +1,24 @@
-// The dialog in which to choose an opponent and a desk.
+// The dialog in which to choose an opponent, a desk, and how the pencils get onto it.
 import widgets/dialog { Dialog }
 import ./aiming
 import ./pieces { Pieces }
+import ./placing
 import ./play
 import ./rules/game { Setup }
 import ./rules/computer as computers { Level }
 import ./rules/desk { depth, width }
 import ./rules/duel { Duel }
-import ./rules/layout as layouts { Layout }
+import ./rules/layout as layouts { Layout, Opening }
 
 pub view NewDuel(on.close) {
   var computer = play.setup.computer
   var layout = play.setup.layout
+  var opening = play.setup.opening
 
   fn start() {
     aiming.cancel()
-    play.start(Setup { layout: @layout, computer: @computer })
+    placing.reset()
+    play.start(Setup { layout: @layout, computer: @computer, opening: @opening })
     on.close()
   }
 
@@ -52,9 +55,21 @@ pub view NewDuel(on.close) {
             on.choose={@layout = option}
           >
             <svg viewBox="{-width / 2.0} {-depth / 2.0} {width} {depth}" aria-hidden="true">
-              <Pieces duel={Duel(option, :red)}/>
+              <Pieces duel={Duel(option, :red, opening: @opening)}/>
             </svg>
           </Choice>
+        }
+      </fieldset>
+      <fieldset class="openings">
+        <legend>"Where do the pencils start?"</legend>
+        for option in Opening.all {
+          <Choice
+            name="opening"
+            label={option.title}
+            note={option.blurb}
+            is_chosen={@opening == option}
+            on.choose={@opening = option}
+          />
         }
       </fieldset>
       <footer>

@@ -83,7 +83,7 @@
 
 @media (orientation: portrait) {
   .notebook {
-    grid-template-columns: repeat(auto-fit, minmax(16rem, 1fr));
+    grid-template-columns: repeat(auto-fit, minmax(min(16rem, 100%), 1fr));
     margin: 0 0.75rem;
   }
 

@@ -41,6 +41,8 @@ fn forget_thoughts() {
 
 pub fn can_pick(id: PencilId) -> Bool { current.game.can_pick(id) }
 
+pub fn place_by_hand(place: Place) -> Bool { current.place_by_hand(place) }
+
 pub fn flick_by_hand(flick: Flick) {
   if current.flick_by_hand(flick) { announce(flick) }
 }

@@ -2,6 +2,7 @@
 import ./rules/aim
 import ./rules/duel { Duel, Flick }
 import ./rules/pencil { Pencil, Side, Spot }
+import ./rules/place as places { Across, Turn }
 import ./rules/sharpening { Strength, cost }
 import ./rules/standings { survivor_count, total_length, winner }
 
@@ -13,11 +14,21 @@ pub fn place(spot: Spot) -> Text {
   if spot == 0 { "the middle" } else if spot > 0 { "{spot}% to tip" } else { "{-spot}% to eraser" }
 }
 
+fn left_or_right(amount: Int) -> Str { if amount < 0 { "left" } else { "right" } }
+
+pub fn across(millimeters: Across) -> Text {
+  if millimeters == 0 { "on the center line" } else { "{millimeters.abs()} mm {left_or_right(millimeters)}" }
+}
+
+pub fn turn(degrees: Turn) -> Text {
+  if degrees == 0 { "straight ahead" } else { "{degrees.abs()}° {left_or_right(degrees)}" }
+}
+
 pub fn direction(duel: Duel, flick: Flick) -> Text {
   rival = aim.nearest_rival(duel, flick.pencil) else return ""
   swerve = aim.swerve(duel, flick)
   if swerve == 0 { return "at {rival.name()}" }
-  "{swerve.abs()}° {if swerve < 0 { "left" } else { "right" }} of {rival.grade.stamp}"
+  "{swerve.abs()}° {left_or_right(swerve)} of {rival.grade.stamp}"
 }
 
 // What a flick cost, and what fell.

@@ -38,3 +38,12 @@ pub fn Place.pencil(self, side: Side, grade: Grade) -> Pencil {
   as_red = Motion { center, angle: F64(@turn).to_radians() }
   Pencil { side, grade, motion: if side == :red { as_red } else { as_red.opposite() } }
 }
+
+// The dot stops at the zone's limits.
+pub fn Place.nearest(forward: Int, across: Int, turn: Int) -> Place {
+  Place {
+    forward: forward.clamp(0, most_forward),
+    across: across.clamp(-most_across, most_across),
+    turn: turn.clamp(-180, 180),
+  }
+}
