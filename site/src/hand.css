@@ -35,3 +35,19 @@
   stroke-width: 3.5;
   stroke-linecap: round;
 }
+
+.movable { cursor: grab }
+
+.handle circle {
+  fill: white;
+  stroke: var(--ink);
+  stroke-width: 1.2;
+}
+
+.handle path {
+  fill: none;
+  stroke: var(--ink);
+  stroke-width: 2;
+  stroke-linecap: round;
+  stroke-linejoin: round;
+}

@@ -1,11 +1,13 @@
 // What's drawn on the desk while the pencils are being placed.
 import ./art/pencil_art { PencilArt, outline }
+import ./camera { Camera }
 import ./pieces { placement }
 import ./placing
 import ./play
 import ./rules/desk
 import ./rules/pencil { Pencil }
 import ./rules/place { most_across, most_forward }
+import ./rules/vector { Vector }
 
 // Where this pencil's dot may go, with a speck at each place that the computer has tried.
 pub view Zone(pencil: Pencil) {
@@ -25,8 +27,8 @@ pub view Zone(pencil: Pencil) {
 }
 
 // It looks lifted by its long shadow, but is drawn exactly where it would lie.
-pub view Hand(pencil: Pencil) {
-  <g class="in-hand" class.blocked={placing.obstacle is not none}>
+pub view Hand(pencil: Pencil, camera: Camera) {
+  <g class="in-hand" class.blocked={placing.obstacle is not none} class.movable={placing.movable is not none and not placing.is_gripping}>
     <path
       class="shadow"
       transform="translate(6 12) {placement(pencil.motion)}"
@@ -37,5 +39,13 @@ pub view Hand(pencil: Pencil) {
       <PencilArt pencil={pencil}/>
       if placing.obstacle is not none { <path class="cross" d="M-12-12l7 7M12-12l-7 7M-12 12l7-7M12 12l-7-7"/> }
     </g>
+    if placing.movable is not none { <Handle point={placing.handle_of(pencil, camera)}/> }
+  </g>
+}
+
+view Handle(point: Vector) {
+  <g class="handle" transform="translate({point.x.to_fixed(1)} {point.y.to_fixed(1)})">
+    <circle r={placing.handle_radius}/>
+    <path d="M6.5 2A6.8 6.8 0 1 1 5.5-4m.8-4.2v4.8h-4.8"/>
   </g>
 }

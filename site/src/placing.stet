@@ -1,9 +1,27 @@
 // The pencil in hand, which is still to be put down.
+import ./camera { Camera }
 import ./play
+import ./rules/duel { heading_of, pencil_count }
+import ./rules/pencil as pencils { Pencil, radius }
 import ./rules/place as places { Place, usual_place }
+import ./rules/vector { Vector }
+
+pub const handle_radius = 13.0
+
+// A press is still a tap until it has moved at least this many millimeters.
+const least_slack = 5.0
+
+type Part = pencil | handle | nothing
+
+// `from` is the pencil's place when the press began. A press beside the pencil or its handle takes
+// hold of it, but is a tap on the bare desk unless it moves.
+type Grip { pointer: Int, part: Part, start: Vector, from: Place, slack: F64, is_tap: Bool }
 
 // Where a person has moved it to.
 var moved: Place? = none
+var grip: Grip? = none
+
+pub live is_gripping = @grip is not none
 
 // These are none once all six are down.
 live usual = play.duel.in_hand().map(id => usual_place(play.duel.pencils[id].grade))
@@ -17,7 +35,10 @@ pub live obstacle = if @held is some(pencil) { play.duel.obstacle_to(pencil) } e
 // It's none while the pencil is the computer's.
 pub live movable = if play.is_thinking { none } else { @place }
 
-pub fn reset() { @moved = none }
+pub fn reset() {
+  @moved = none
+  @grip = none
+}
 
 pub fn slide_to(forward: Int, across: Int, turn: Int) {
   if @movable is none { return }
@@ -30,6 +51,77 @@ pub fn put_down() {
 
   chosen = @movable else return
   if play.place_by_hand(chosen) { reset() }
+}
+
+// The handle is just beyond the tip, and comes in along the pencil to stay in the picture.
+pub fn handle_of(pencil: Pencil, camera: Camera) -> Vector {
+  size = Vector { x: 2.0 * handle_radius, y: 2.0 * handle_radius }
+  for distance in reverse 0..=95 {
+    point = pencil.point_along(F64(distance))
+    if camera.kept_in_view(point, size) == point { return point }
+  }
+
+  panic("the dot is out of the picture")
+}
+
+fn is_on_placed_pencil(point: Vector) -> Bool {
+  for id in 0..pencil_count {
+    if play.duel.is_down(id) and play.duel.pencils[id].distance_from(point) <= radius {
+      return true
+    }
+  }
+
+  false
+}
+
+// `wobble` is how far the pointer may slip without meaning to.
+pub fn grab(pointer: Int, point: Vector, reach: F64, wobble: F64, camera: Camera) {
+  if @is_gripping { return }
+  (some(from), some(pencil)) = (@movable, @held) else return
+  to_handle = max((point - handle_of(pencil, camera)).length() - handle_radius, 0.0)
+  to_pencil = max(pencil.distance_from(point) - radius, 0.0)
+  gap = min(to_handle, to_pencil)
+  @grip = Grip {
+    pointer,
+    part: if gap > reach { :nothing } else if to_handle == gap { :handle } else { :pencil },
+    start: point,
+    from,
+    slack: max(wobble, least_slack),
+    is_tap: gap > 0.0 and not is_on_placed_pencil(point),
+  }
+}
+
+pub fn drag(pointer: Int, point: Vector) {
+  (some(began), some(now), some(pencil)) = (@grip, @movable, @held) else return
+  if began.pointer != pointer { return }
+  if began.is_tap and (point - began.start).length() <= began.slack { return }
+  @grip = Grip { ..began, is_tap: false }
+  dot = began.from.pencil(pencil.side, pencil.grade).motion.center
+  @moved = match began.part {
+    :pencil => now.sent_to(dot + point - began.start, pencil.side)
+    :handle =>
+      now.turned_to(began.from.turn + heading_of(point - dot) - heading_of(began.start - dot))
+    :nothing => now
+  }
+}
+
+// The page scrolls only now, or the desk would move under the pointer.
+pub fn let_go(pointer: Int) {
+  (some(began), some(now)) = (@grip, @movable) else return
+  if began.pointer != pointer { return }
+  @grip = none
+  if began.is_tap { @moved = now.sent_to(began.start, play.duel.turn) }
+  show_desk_and_button()
+}
+
+pub fn interrupt() { @grip = none }
+
+// After these, the release may never be heard, or the desk may have moved under the pointer.
+task drop_when_disturbed {
+  loop {
+    await Window.wait_for(["blur", "resize"])
+    interrupt()
+  }
 }
 
 // On a tall screen the notebook is below the desk.

@@ -30,15 +30,36 @@ task follow_window {
   }
 }
 
+// A pencil is being aimed or placed, but never both, so only one of the two acts on each event.
 fn press(event: PointerEvent) {
   if event.button != 0 { return }
   reach = if event.touch { finger_reach } else { mouse_reach }
   wobble = if event.touch { finger_wobble_pixels * @camera.width / event.width } else { 0.0 }
   aiming.grab(event.id, @camera.point_under(event), reach, wobble)
+  placing.grab(event.id, @camera.point_under(event), reach, wobble, @camera)
+
+  // A browser follows a tap with a mouse's press, which would land on a slider that has scrolled up.
+  if placing.is_gripping and event.touch { event.prevent_default() }
+}
+
+fn move(event: PointerEvent) {
+  aiming.pull(event.id, @camera.point_under(event))
+  placing.drag(event.id, @camera.point_under(event))
+}
+
+fn release(event: PointerEvent) {
+  aiming.let_go(event.id)
+  placing.let_go(event.id)
+}
+
+fn interrupt() {
+  aiming.interrupt()
+  placing.interrupt()
 }
 
 pub view Stage() {
   live is_newcomer = play.duel_number == 1 and play.earlier_pencils.is_empty()
+  live is_gripping = aiming.is_gripping or placing.is_gripping
   live aimed = if play.is_thinking { play.intention } else { aiming.draft }
 
   <div class="stage" id="stage">
@@ -47,12 +68,12 @@ pub view Stage() {
       style.--aspect="{@camera.width / @camera.height}"
       role="img"
       aria-label="The desk"
-      class.gripping={aiming.is_gripping}
+      class.gripping={@is_gripping}
       on.pointerdown={press(event)}
-      on.pointermove={aiming.pull(event.id, @camera.point_under(event))}
-      on.pointerup={aiming.let_go(event.id)}
-      on.pointercancel={aiming.interrupt()}
-      on.contextmenu={if aiming.is_gripping { event.prevent_default() }}
+      on.pointermove={move(event)}
+      on.pointerup={release(event)}
+      on.pointercancel={interrupt()}
+      on.contextmenu={if @is_gripping { event.prevent_default() }}
     >
       <g transform="rotate({@camera.degrees})">
         <Desktop/>
@@ -62,7 +83,7 @@ pub view Stage() {
         <Trials/>
         if @aimed is some(flick) { <Ghosts flick={flick}/> }
         <Pieces duel={play.duel}/>
-        if placing.held is some(pencil) { <Hand pencil={pencil}/> }
+        if placing.held is some(pencil) { <Hand pencil={pencil} camera={@camera}/> }
         <Flashes/>
         if @is_newcomer and @aimed is none { <Hint camera={@camera}/> }
         if @aimed is some(flick) { <Guide flick={flick} camera={@camera}/> }

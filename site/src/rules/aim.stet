@@ -48,8 +48,7 @@ pub fn suggestion(duel: Duel, id: PencilId) -> Flick {
 pub fn pencil_near(duel: Duel, point: Vector, reach: F64) -> PencilId? {
   var nearest: PencilId? = none, least = reach
   for id in 0..pencil_count {
-    pencil = duel.pencils[id]
-    distance = (pencil.point_at(pencil.spot_nearest(point)) - point).length()
+    distance = duel.pencils[id].distance_from(point)
     if duel.can_flick(id) and distance <= least { (nearest, least) = (id, distance) }
   }
 

@@ -48,6 +48,11 @@ pub fn Pencil.spot_nearest(self, point: Vector) -> Spot {
   (100.0 * along / @half_spine()).round().to_int_clamped(-100, 100)
 }
 
+// How far this point is from the pencil's middle line.
+pub fn Pencil.distance_from(self, point: Vector) -> F64 {
+  (@point_at(@spot_nearest(point)) - point).length()
+}
+
 pub fn Pencil.body(self) -> Body {
   inverse_mass = 1.0 / (F64(@length) * grams_a_millimeter)
   shape = Shape { half_spine: @half_spine(), radius, inverse_mass, friction: 900.0, bounce: 0.6 }

@@ -47,3 +47,18 @@ pub fn Place.nearest(forward: Int, across: Int, turn: Int) -> Place {
     turn: turn.clamp(-180, 180),
   }
 }
+
+// With its dot as near to this point on the desk as the side's zone allows.
+pub fn Place.sent_to(self, point: Vector, side: Side) -> Place {
+  claim result.turn == @turn
+
+  as_red = if side == :red { point } else { -point }
+  forward = (as_red.x + desk.width / 2.0).round().to_int_clamped(0, most_forward)
+  Place { ..self, forward, across: as_red.y.round().to_int_clamped(-most_across, most_across) }
+}
+
+pub fn Place.turned_to(self, degrees: Int) -> Place {
+  claim result.forward == @forward and result.across == @across
+
+  Place { ..self, turn: (degrees + 180).floor_mod(360) - 180 }
+}
