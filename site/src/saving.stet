@@ -24,7 +24,11 @@ pub fn save(game: Game) {
     key == storage_key
       and is_done != has_removed_save()
       and text is some(written)
-      and json.spells(written, Transcript { setup: game.setup, places: game.places, flicks: game.flicks })
+      and json.spells(written, Transcript {
+        setup: game.setup,
+        places: game.places,
+        flicks: game.flicks,
+      })
   }
 
   is_saved = Storage.set(:local, storage_key, json.encode(game.transcript()))

@@ -1,6 +1,7 @@
 import test_tabs { BrowserTab, becomes_true, css, open_tab, wait }
 import ./helpers {
-  flick, launch, lengths, news, placement_of, scene, start_duel, throw_duel, two_friends, wait_for_rest,
+  flick, launch, lengths, news, placement_of, put_at, put_usually, scene, start_duel, throw_duel,
+  two_friends, two_friends_placing, wait_for_rest,
 }
 
 with test_tabs
@@ -185,4 +186,96 @@ test "a fallen pencil doesn't come back to fall again when the page opens" {
 
   // It shrinks as it falls, and is under half its size by the time that it has faded away.
   expect tab.bounding_box(css(".fallen")).height < standing.height / 2.0
+}
+
+test "a reload brings back each pencil that's been put down, and whose turn it is" {
+  tab = two_friends_placing()
+  for count in 0..6 {
+    put_at(tab, 20 + count, 60 * count - 150, 3 * count)
+    placed = scene(tab)
+    tab.reload()
+    expect scene(tab) == placed and tab.count(css("[data-piece]")) == 6 + count
+  }
+}
+
+test "after a reload while it's choosing a place, the computer puts down one pencil" {
+  tab = two_friends()
+  start_duel(tab, "Prefect", desk: "Wet lunch", opening: "Place your own")
+  put_at(tab, 60, 50, 45)
+  wait(each(100ms, 1200ms))
+  expect news(tab)[0] == "Blue is thinking"
+  tab.reload()
+  expect placement_of(tab, "Red 2B") == "translate(-260.0 50.0) rotate(45.0)"
+  wait(3s)
+  expect news(tab)[0] == "Red to place HB"
+  expect lengths(tab) == "150 mm, waiting, waiting, 150 mm, waiting, waiting"
+  placed = scene(tab)
+  tab.reload()
+  wait(10s)
+  expect scene(tab) == placed
+}
+
+// Red's 2B and HB lie side by side, touching, and its 2H has been flicked.
+fn placed_and_flicked() -> BrowserTab {
+  tab = two_friends_placing()
+  put_at(tab, 100, 0, 0)
+  tab.click("Put down")
+  put_at(tab, 100, 11, 0)
+  put_usually(tab, 3)
+  flick(tab, "Red 2H", 40)
+  tab
+}
+
+test "a duel is played over from its own places" {
+  tab = placed_and_flicked()
+  played = scene(tab)
+  tab.reload()
+  expect scene(tab) == played and tab.is_visible("23 flicks until the bell")
+  expect lengths(tab) == "150 mm, 150 mm, 146 mm, 150 mm, 150 mm, 150 mm"
+}
+
+test "a save with a forbidden place, or a flick before all six are down, opens as a first visit" {
+  tab = placed_and_flicked()
+  saved = tab.stored(:local, "duel") else panic("nothing is saved")
+  last_two = `,{"forward":115,"across":138,"turn":18}`
+  (was, damaged): (Str, Str) = each(
+    (`"across":11,`, `"across":10,`),
+    (`"across":11,`, `"across":11.5,`),
+    (`"across":11,`, `"across":211,`),
+    (`"forward":100,"across":11`, `"forward":-1,"across":11`),
+    (`"forward":100,"across":11`, `"forward":221,"across":11`),
+    (`"turn":18}`, `"turn":181}`),
+    (`"opening":"own"`, `"opening":"usual"`),
+    (last_two, ""),
+  )
+  tab.store(:local, "duel", saved.replace(was, damaged))
+  tab.reload()
+  expect scene(tab) == first_visit() and tab.count(css(".hint")) == 1
+}
+
+test "a duel that was saved before there was placing comes back, with the usual places" {
+  tab = open_tab("/")
+  tab.store(
+    :local,
+    "duel",
+    `{"setup":{"layout":"art","computer":null,"first":"red"},"flicks":[{"pencil":1,"spot":0,"heading":180,"strength":60}]}`,
+  )
+  tab.reload()
+  expect opponents(tab) == ["Red", "Blue"] and news(tab)[0] == "Blue to flick"
+  expect lengths(tab) == "150 mm, fell, 150 mm, 150 mm, 150 mm, 150 mm"
+  expect tab.is_visible("23 flicks until the bell")
+  tab.click("New duel")
+  expect tab.is_checked("Art") and tab.is_checked("Usual places")
+}
+
+test "two tabs each place their own pencils, and a reload never mixes them" {
+  first = two_friends_placing()
+  put_at(first, 10, 0, 0)
+  second = open_tab("/")
+  put_at(first, 20, 0, 0)
+  put_at(first, 30, 100, 0)
+  put_at(second, 40, 0, 0)
+  expect news(first)[0] == "Blue to place HB" and news(second)[0] == "Red to place HB"
+  first.reload()
+  expect scene(first) == scene(second)
 }
