@@ -1,5 +1,5 @@
 import test_tabs { css, open_tab, role, wait }
-import ./helpers { flick, placement_of }
+import ./helpers { flick, placement_of, two_friends_placing }
 
 with test_tabs
 
@@ -26,7 +26,7 @@ test "the rules give the prices" {
   expect tab.count(css(".prices")) == 0
 }
 
-test "the rules say where the outlines stop, and which drags flick" {
+test "the rules say where the outlines stop, which drags flick, and how to place" {
   tab = open_tab("/")
   tab.click("Rules")
   sentence = each(
@@ -34,6 +34,8 @@ test "the rules say where the outlines stop, and which drags flick" {
     "a pencil can still fall after a pale one",
     "The computer sees further",
     "A drag from the bare desk only aims.",
+    "dot has to be within 220 mm of your end",
+    "press Put down",
   )
   expect tab.has_text(role(:dialog), sentence)
 }
@@ -48,6 +50,11 @@ test "the pull is demonstrated until the first flick" {
 test "clicking and typing at random breaks nothing" {
   set_time_limit(120s)
   open_tab("/").run_random_steps(60)
+}
+
+test "nor does it while pencils are being placed" {
+  set_time_limit(120s)
+  two_friends_placing().run_random_steps(60)
 }
 
 test "the keyboard can find out what each icon is for" {

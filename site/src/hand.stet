@@ -28,7 +28,11 @@ pub view Zone(pencil: Pencil) {
 
 // It looks lifted by its long shadow, but is drawn exactly where it would lie.
 pub view Hand(pencil: Pencil, camera: Camera) {
-  <g class="in-hand" class.blocked={placing.obstacle is not none} class.movable={placing.movable is not none and not placing.is_gripping}>
+  <g
+    class="in-hand"
+    class.blocked={placing.obstacle is not none}
+    class.movable={placing.movable is not none and not placing.is_gripping}
+  >
     <path
       class="shadow"
       transform="translate(6 12) {placement(pencil.motion)}"
@@ -37,7 +41,9 @@ pub view Hand(pencil: Pencil, camera: Camera) {
     <g class="held" transform={placement(pencil.motion)}>
       <path class="rim" d={outline(pencil.length)}/>
       <PencilArt pencil={pencil}/>
-      if placing.obstacle is not none { <path class="cross" d="M-12-12l7 7M12-12l-7 7M-12 12l7-7M12 12l-7-7"/> }
+      if placing.obstacle is not none {
+        <path class="cross" d="M-12-12l7 7M12-12l-7 7M-12 12l7-7M12 12l-7-7"/>
+      }
     </g>
     if placing.movable is not none { <Handle point={placing.handle_of(pencil, camera)}/> }
   </g>

@@ -56,3 +56,26 @@ test "a new duel drops the place that the computer was choosing" {
   wait(5s)
   expect news(tab)[0] == "Red to flick" and tab.count(css(".tried, .zone, .in-hand")) == 0
 }
+
+test "against the computer, the opener places first and then flicks first" {
+  set_time_limit(120s)
+  first = each("red", "blue")
+  tab = unplaced("classmate", first)
+  for grade in ["2B", "HB", "2H"] {
+    expect becomes_true(3s, () => news(tab)[0] == "Red to place {grade}")
+    expect tab.count(css(".blue .waiting")) + Int(first == "blue")
+      == tab.count(css(".red .waiting"))
+    tab.press_in("Put down", "enter")
+  }
+
+  expect becomes_true(10s, () => news(tab)[0] == "Red to flick")
+  expect tab.is_visible("{if first == "red" { 24 } else { 23 }} flicks until the bell")
+}
+
+test "after the computer has placed, Tab leads back to the controls" {
+  tab = unplaced("classmate", "red")
+  tab.press_in("Put down", "enter")
+  wait(3s)
+  tab.press("tab")
+  expect tab.is_focused("Forward")
+}

@@ -5,6 +5,7 @@ import ./rules/body { Motion }
 import ./rules/duel { flicks_before_bell }
 import ./rules/forecast
 import ./rules/pencil { Pencil }
+import ./rules/place { most_forward }
 import ./rules/sharpening { Strength, free_strength, full_strength, stub_length }
 import ./rules/vector { Vector }
 import ./words
@@ -51,6 +52,12 @@ pub view RuleBook(on.close) {
       <b>"Pull from a pencil to flick it. "</b>
       "To call off a pull, bring it back to where it began, or press Escape. "
       "A drag from the bare desk only aims. So if there’s no room to pull, tap the pencil, drag anywhere else, and press Flick."
+    </p>
+    <p>
+      <b>"Place your own, if you choose that in New duel. "</b>
+      "Take turns to put down both 2Bs, both HBs and both 2Hs, and then whoever began flicks first. "
+      "A pencil’s dot has to be within {most_forward} mm of your end. It may overhang, and touch things, but not overlap them. "
+      "Drag it or tap the desk, turn it by its handle, and press Put down. That’s free, and final."
     </p>
     <button class="primary" on.click={on.close()}>"Back to the desk"</button>
   </Dialog>
