@@ -11,7 +11,8 @@ pub var game = saving.opening_game()
 
 pub fn start(setup: Setup) {
   claim is_fair_step(old @game, @game)
-  claim @game.setup == setup and identical(@game.duel, Duel(setup.layout, setup.first, opening: setup.opening))
+  claim @game.setup == setup
+    and identical(@game.duel, Duel(setup.layout, setup.first, opening: setup.opening))
   claim any saving.save(saved) returned _ { identical(saved, @game) }
 
   @game.start(setup)

@@ -1,7 +1,9 @@
 // A task in current.stet could assign any game that it can get hold of, such as an earlier copy or
 // another tab's save, and no claim covers that. So these do to the page what might set one off.
 import test_tabs { BrowserTab, open_tab, wait }
-import ./helpers { flick, launch, lengths, news, scene, start_duel, two_friends }
+import ./helpers {
+  flick, launch, lengths, news, put_at, scene, start_duel, two_friends, two_friends_placing,
+}
 
 with test_tabs
 
@@ -63,6 +65,13 @@ test "nor does a duel against the computer, or one that has been brought back an
   }
 
   expect tab.is_visible("20 flicks until the bell")
+  expect_unshaken(tab)
+}
+
+test "nor do the pencils that have been put down, while others are waiting" {
+  tab = two_friends_placing()
+  for across in [0, 50, 100] { put_at(tab, 60, across, 45) }
+  expect news(tab)[0] == "Blue to place HB"
   expect_unshaken(tab)
 }
 

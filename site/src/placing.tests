@@ -93,7 +93,9 @@ test "a rematch places afresh, with the other side placing and flicking first" {
   put_usually(tab, 6)
   throw_duel(tab)
   wait(2s)
+  expect tab.is_visible("Blue wins!") and tab.is_visible("The duel is over")
   tab.click("See the desk")
+  expect not tab.is_visible("Blue wins!")
   tab.click("Show the result")
   expect tab.is_visible("Blue wins!")
   tab.click("Rematch, with Blue first")
