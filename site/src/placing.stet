@@ -2,6 +2,7 @@
 import ./camera { Camera }
 import ./play
 import ./rules/duel { heading_of, pencil_count }
+import ./rules/game { Game }
 import ./rules/pencil as pencils { Pencil, radius }
 import ./rules/place as places { Place, usual_place }
 import ./rules/vector { Vector }
@@ -47,7 +48,7 @@ pub fn slide_to(forward: Int, across: Int, turn: Int) {
 }
 
 pub fn put_down() {
-  claim before play.place_by_hand(given) { old @place == given }
+  claim before Game.place_by_hand(_, given) { old @place == given }
 
   chosen = @movable else return
   if play.place_by_hand(chosen) { reset() }
