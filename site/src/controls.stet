@@ -11,7 +11,12 @@ import ./rules/sharpening { cost, strength_limit }
 import ./words
 
 pub view Controls() {
-  <section class="controls" class.over={play.duel.is_over()} id="controls" aria-label={if play.duel.is_placing() { "Placing" } else { "Your flick" }}>
+  <section
+    class="controls"
+    class.over={play.duel.is_over()}
+    id="controls"
+    aria-label={if play.duel.is_placing() { "Placing" } else { "Your flick" }}
+  >
     if play.duel.is_over() {
       <h2>"The duel is over"</h2>
       <ResultRecall/>

@@ -5,7 +5,12 @@ pub fn placement_of(tab: BrowserTab, name: Str) -> Text {
   tab.attribute(css("[data-piece='{name}'] > g"), "transform") else panic("it isn't drawn")
 }
 
-pub fn start_duel(tab: BrowserTab, opponent: Str, desk: Str = "Maths", opening: Str = "Usual places") {
+pub fn start_duel(
+  tab: BrowserTab,
+  opponent: Str,
+  desk: Str = "Maths",
+  opening: Str = "Usual places",
+) {
   tab.click("New duel")
   tab.click(opponent)
   tab.click(desk)

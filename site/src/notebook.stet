@@ -65,7 +65,13 @@ view Member(id: PencilId) {
       </g>
     </svg>
     <span class="length" id="length-{id}">
-      if not play.duel.is_down(id) { "waiting" } else if @pencil.is_on_desk() { "{@pencil.length} mm" } else { "fell" }
+      if not play.duel.is_down(id) {
+        "waiting"
+      } else if @pencil.is_on_desk() {
+        "{@pencil.length} mm"
+      } else {
+        "fell"
+      }
     </span>
   </button>
 }

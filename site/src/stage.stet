@@ -38,7 +38,8 @@ fn press(event: PointerEvent) {
   aiming.grab(event.id, @camera.point_under(event), reach, wobble)
   placing.grab(event.id, @camera.point_under(event), reach, wobble, @camera)
 
-  // A browser follows a tap with a mouse's press, which would land on a slider that has scrolled up.
+  // A browser follows a tap with a mouse's press, which would land on a slider that has scrolled
+  // up.
   if placing.is_gripping and event.touch { event.prevent_default() }
 }
 

@@ -14,10 +14,16 @@ pub fn place(spot: Spot) -> Text {
   if spot == 0 { "the middle" } else if spot > 0 { "{spot}% to tip" } else { "{-spot}% to eraser" }
 }
 
-fn left_or_right(amount: Int) -> Str { if amount < 0 { "left" } else { "right" } }
+fn left_or_right(amount: Int) -> Str {
+  if amount < 0 { "left" } else { "right" }
+}
 
 pub fn across(millimeters: Across) -> Text {
-  if millimeters == 0 { "on the center line" } else { "{millimeters.abs()} mm {left_or_right(millimeters)}" }
+  if millimeters == 0 {
+    "on the center line"
+  } else {
+    "{millimeters.abs()} mm {left_or_right(millimeters)}"
+  }
 }
 
 pub fn turn(degrees: Turn) -> Text {

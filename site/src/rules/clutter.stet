@@ -13,13 +13,13 @@ pub table Kind | half_spine: F64 | radius: F64 | mass: F64? | friction: F64 | bo
 }
 
 pub table Kind.title(self) -> Str {
-  :ink_pot => "the ink pot"
-  :apple => "an apple"
+  :ink_pot     => "the ink pot"
+  :apple       => "an apple"
   :pencil_case => "the pencil case"
-  :eraser => "an eraser"
-  :glue_stick => "a glue stick"
-  :tape => "the tape"
-  :bottle_cap => "a bottle cap"
+  :eraser      => "an eraser"
+  :glue_stick  => "a glue stick"
+  :tape        => "the tape"
+  :bottle_cap  => "a bottle cap"
 }
 
 pub data Thing { kind: Kind, motion: Motion }

@@ -41,7 +41,10 @@ pub fn Search.new(take duel: Duel, level: Level, seed: Int) -> Search {
 
 pub fn Search.try_another(edit self) {
   // While there's a flick to play, the computer is never left without one.
-  claim @duel.is_placing() or @duel.is_moving or @duel.is_over() or @trials.size == old @trials.size + 1
+  claim @duel.is_placing()
+    or @duel.is_moving
+    or @duel.is_over()
+    or @trials.size == old @trials.size + 1
 
   flick = proposal(@duel, edit @rng) else return
   var after = copy @duel

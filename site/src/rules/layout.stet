@@ -12,9 +12,9 @@ pub table Layout | title: Str  | blurb: Str {
 }
 
 // How the pencils get onto the desk.
-pub table Opening | title: Str | blurb: Str {
-  usual | "Usual places" | "Laid out for you"
-  own | "Place your own" | "One each, in turn"
+pub table Opening | title: Str       | blurb: Str {
+  usual           | "Usual places"   | "Laid out for you"
+  own             | "Place your own" | "One each, in turn"
 }
 
 fn lying(x: F64, y: F64, degrees: F64 = 0.0) -> Motion {
