@@ -26,7 +26,9 @@ At the end, **See the desk** puts the result aside, and **Show the result** in t
 - A place is three whole numbers, as its owner faces the rival's end. The dot is 0 to 220 mm forward and up to 210 mm across, and the tip is turned up to 180° either way. A pencil may overhang the zone or the desk, and may touch something, but not overlap or cross it. For that it has the shape that it has in a knock: 11 mm wide, with round ends.
 - Once a pencil is down, only flicks move it.
 - The computer tries 4, 20 or 200 allowed places for each pencil, at random, and takes the one whose dot is furthest from an edge. That takes it under three seconds.
-- A flick of strength 30 or less is free. Above that it costs whole millimeters, up to 40 mm at strength 100. Length never comes back.
+- A flick of strength 30 or less is free. Above that it costs whole millimeters, up to 50 mm for a 2B, 40 for an HB and 30 for a 2H at strength 100. Length never comes back.
+- A 2B pays a quarter more than an HB, and a 2H a quarter less. Where that isn't a whole number, a 2B's price is rounded up. A 2H's quarter comes off before the HB's price is rounded up, so it may be the whole number on either side. That way, five more strength above 30 always costs more, for every grade.
+- The grade changes nothing but the price, and the price that's shown before a flick is what that pencil pays.
 - A pencil is sharpened as it's flicked, and keeps its balance point. It can't go below 30 mm, so it can flick only as hard as it can pay for.
 - A pencil is struck at its marker. The spot is measured on the pencil before it's sharpened, and if that's further out than the sharpened pencil can be struck, the marker moves in to the outermost spot at that end.
 - The outlines stop at the first knock, or after 240 mm, and a pencil can still fall after that.
@@ -41,6 +43,7 @@ A reload, or opening the page again in the same browser, brings back the duel, a
 
 - A flick counts once it's played, so one that was sliding is found at its end. The computer thinks afresh if it's its turn, and a finished duel shows its result.
 - Every pencil that's been put down comes back, and whose turn it is. The one in hand returns to its usual place.
+- A duel that was saved before the grade set the price comes back just as it was left. Its flicks keep the price that they paid, which was an HB's, and those that are played from then on pay by grade.
 - New duel and Rematch replace the saved duel. A flick that was only lined up is lost, and so are the shavings.
 - If what's saved can't be read, or breaks the rules, as by a forbidden place or a flick before all six are down, the page opens as on a first visit. If the browser won't save, the game still plays, but the older save is removed, so that a reload starts afresh and can't take a flick back.
 - Going Back to the page also finds the duel as it was last saved. There's no sound until something has been pressed.
