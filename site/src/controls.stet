@@ -7,7 +7,6 @@ import ./rules/aim
 import ./rules/duel { Flick }
 import ./rules/pencil { Pencil }
 import ./rules/place { Place, most_across, most_forward }
-import ./rules/sharpening { cost, strength_limit }
 import ./words
 
 pub view Controls() {
@@ -100,12 +99,14 @@ pub view PutDown() {
 
 view Sliders(flick: Flick) {
   live pencil = play.duel.pencils[flick.pencil]
-  live limit = strength_limit(@pencil.length)
+  live limit = @pencil.strength_limit()
 
   <form on.submit={aiming.shoot()}>
     <h2>
       {@pencil.name()}
-      <small id="bill">"{@pencil.length} → {@pencil.length - cost(flick.strength)} mm"</small>
+      <small id="bill">
+        "{@pencil.length} → {@pencil.length - @pencil.cost(flick.strength)} mm"
+      </small>
     </h2>
     <Slider
       label="Strike"
@@ -133,7 +134,7 @@ view Sliders(flick: Flick) {
       on.slide={aiming.set_strength(value)}
     />
     <button class="primary" aria-label="Flick" aria-describedby="bill">
-      "Flick"<span id="price">{words.price(flick.strength)}</span>
+      "Flick"<span id="price">{words.price(@pencil.grade, flick.strength)}</span>
     </button>
   </form>
 }

@@ -7,7 +7,7 @@ import ./play
 import ./rules/duel { Flick, pencil_count }
 import ./rules/forecast as forecasts { forecast }
 import ./rules/pencil as pencils { Pencil }
-import ./rules/sharpening { cost, free_strength, strength_limit }
+import ./rules/sharpening { free_strength }
 import ./rules/vector { Vector }
 import ./words
 
@@ -79,12 +79,12 @@ pub view Guide(flick: Flick, camera: Camera) {
 
   <g
     class="guide"
-    class.costly={cost(flick.strength) > 0}
+    class.costly={@pencil.cost(flick.strength) > 0}
     transform="translate({@point.x.to_fixed(1)} {@point.y.to_fixed(1)})"
   >
     if aiming.is_gripping {
       <circle class="range" r={aiming.slack + F64(free_strength)}/>
-      <circle class="range" r={aiming.slack + F64(strength_limit(@pencil.length))}/>
+      <circle class="range" r={aiming.slack + F64(@pencil.strength_limit())}/>
     }
     if not aiming.is_slack {
       <Arrow flick={flick}/>
@@ -135,6 +135,6 @@ view PriceTag(pencil: Pencil, flick: Flick, camera: Camera) {
       height={tag_size.y}
       rx="10"
     />
-    <text y="4.5">{words.price(flick.strength)}</text>
+    <text y="4.5">{words.price(pencil.grade, flick.strength)}</text>
   </g>
 }

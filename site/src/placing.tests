@@ -30,7 +30,7 @@ test "six presses of Put down take turns, and give the usual duel" {
   expect scene(tab) == laid_out and tab.count(css(".zone, .in-hand")) == 0
   expect news(tab)[0] == "Red to flick" and tab.is_visible("24 flicks until the bell")
   flick(tab, "Red 2B", 100, swerve: 10)
-  expect news(tab)[1] == "Red 2B paid 40 mm. Blue HB fell off!"
+  expect news(tab)[1] == "Red 2B paid 50 mm. Red 2B fell off!"
 }
 
 test "the ink pot blocks a pencil, until it only touches" {

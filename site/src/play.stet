@@ -6,7 +6,6 @@ import ./rules/desk { tick_seconds }
 import ./rules/duel as duels { Flick, PencilId }
 import ./rules/game as games { Game, Setup }
 import ./rules/place { Place }
-import ./rules/sharpening { cost }
 import ./rules/survey as surveys { Survey }
 import ./sound
 
@@ -52,8 +51,9 @@ fn flick_by_computer(flick: Flick) {
 }
 
 fn announce(flick: Flick) {
-  litter.shave(@earlier_pencils[flick.pencil], cost(flick.strength))
-  sound.flick(cost(flick.strength))
+  pencil = @earlier_pencils[flick.pencil]
+  litter.shave(pencil, pencil.cost(flick.strength))
+  sound.flick(pencil.cost(flick.strength))
 }
 
 fn count_on_desk() -> Int { @duel.pencils.count(pencil => pencil.is_on_desk()) }

@@ -36,7 +36,7 @@ pub view RuleBook(on.close) {
     </p>
     <dl class="prices">
       for strength in sample_strengths {
-        <div><dt>"Strength {strength}"</dt><dd>{words.price(strength)}</dd></div>
+        <div><dt>"Strength {strength}"</dt><dd>{words.price(:medium, strength)}</dd></div>
       }
     </dl>
     <p>

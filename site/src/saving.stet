@@ -28,6 +28,7 @@ pub fn save(game: Game) {
         setup: game.setup,
         places: game.places,
         flicks: game.flicks,
+        flat_count: game.flat_count,
       })
   }
 

@@ -139,7 +139,7 @@ test "two tabs each play their own duel, and a reload brings back the one that w
   launch(first, "Blue 2B", 45, swerve: 20)
   launch(second, "Blue HB", 31, spot: 100)
   wait_for_rest(first)
-  expect lengths(first) == "150 mm, 146 mm, 150 mm, 145 mm, 150 mm, 150 mm"
+  expect lengths(first) == "150 mm, 146 mm, 150 mm, 143 mm, 150 mm, 150 mm"
   expect lengths(second) == "150 mm, 146 mm, 150 mm, 150 mm, 149 mm, 150 mm"
   expect news(second)[0] == "Red to flick"
   saved_last = scene(second)
@@ -150,7 +150,8 @@ test "two tabs each play their own duel, and a reload brings back the one that w
 }
 
 // A saved duel is played over from its flicks. So if this fails after a change to the physics, the
-// prices or a desk, that change would alter the duels that people have saved.
+// prices or a desk, that change would alter the duels that people have saved. This one is from
+// before the grade set the price.
 test "a duel that was saved by an earlier visit is found exactly where it was left" {
   tab = open_tab("/")
   flicks = [
@@ -231,7 +232,7 @@ test "a duel is played over from its own places" {
   played = scene(tab)
   tab.reload()
   expect scene(tab) == played and tab.is_visible("23 flicks until the bell")
-  expect lengths(tab) == "150 mm, 150 mm, 146 mm, 150 mm, 150 mm, 150 mm"
+  expect lengths(tab) == "150 mm, 150 mm, 147 mm, 150 mm, 150 mm, 150 mm"
 }
 
 test "a save with a forbidden place, or a flick before all six are down, opens as a first visit" {

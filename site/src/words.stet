@@ -1,13 +1,13 @@
 // The page's sentences about a duel.
 import ./rules/aim
 import ./rules/duel { Duel, Flick }
-import ./rules/pencil { Pencil, Side, Spot }
+import ./rules/pencil { Grade, Pencil, Side, Spot }
 import ./rules/place as places { Across, Turn }
 import ./rules/sharpening { Strength, cost }
 import ./rules/standings { survivor_count, total_length, winner }
 
-pub fn price(strength: Strength) -> Text {
-  if cost(strength) == 0 { "free" } else { "−{cost(strength)} mm" }
+pub fn price(grade: Grade, strength: Strength) -> Text {
+  if cost(grade, strength) == 0 { "free" } else { "−{cost(grade, strength)} mm" }
 }
 
 pub fn place(spot: Spot) -> Text {

@@ -1,7 +1,7 @@
 // Turning what a player does into a flick.
 import ./duel { Duel, Flick, Heading, PencilId, heading_of, pencil_count }
 import ./pencil { Pencil }
-import ./sharpening { cost, free_strength, full_strength, strength_limit }
+import ./sharpening { free_strength, full_strength }
 import ./vector { Vector }
 
 // Degrees clockwise from the line to the nearest rival. Unlike a heading, this means the same to
@@ -34,12 +34,14 @@ pub fn with_swerve(duel: Duel, flick: Flick, degrees: Int) -> Flick {
 pub fn with_strength(duel: Duel, flick: Flick, strength: Int) -> Flick {
   claim if duel.can_flick(flick.pencil) { duel.allows(result) }
 
-  Flick { ..flick, strength: strength.clamp(1, strength_limit(duel.pencils[flick.pencil].length)) }
+  Flick { ..flick, strength: strength.clamp(1, duel.pencils[flick.pencil].strength_limit()) }
 }
 
 // Where the sliders start: the hardest free flick, straight at the nearest rival.
 pub fn suggestion(duel: Duel, id: PencilId) -> Flick {
-  claim if duel.can_flick(id) { duel.allows(result) and cost(result.strength) == 0 }
+  claim if duel.can_flick(id) {
+    duel.allows(result) and duel.pencils[id].cost(result.strength) == 0
+  }
 
   Flick { pencil: id, spot: 0, heading: bearing(duel, id), strength: free_strength }
 }

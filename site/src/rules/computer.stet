@@ -4,7 +4,7 @@ import random { Rng }
 import ./desk
 import ./duel { Duel, Flick, PencilId, heading_of, pencil_count }
 import ./pencil { Pencil, Side }
-import ./sharpening { Strength, strength_limit }
+import ./sharpening { Strength }
 import ./standings
 
 // Scores are in millimeters of pencil. Position counts for more than length, or the computer would
@@ -75,7 +75,7 @@ fn proposal(duel: Duel, edit rng: Rng) -> Flick? {
   pencil = duel.pencils[id]
   rival =
     try rng.choice(duel.pencils.filter(other => other.side != duel.turn and other.is_on_desk()))
-  limit = strength_limit(pencil.length)
+  limit = pencil.strength_limit()
   bearing = heading_of(rival.motion.center - pencil.motion.center)
   Flick {
     pencil: id,

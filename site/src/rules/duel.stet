@@ -6,7 +6,7 @@ import ./desk { Knock }
 import ./layout { Layout, Opening, starting_pencils }
 import ./pencil { Pencil, Side, Spot }
 import ./place { Place, is_in_own_zone }
-import ./sharpening { Strength, cost, strength_limit, stub_length }
+import ./sharpening { Strength, stub_length }
 import ./vector { Vector }
 
 pub const pencil_count = 6
@@ -28,7 +28,7 @@ pub fn Flick.direction(self) -> Vector { Vector.at_angle(F64(@heading).to_radian
 // Where the marker is shown and the blow lands. The spot is measured on the pencil as it lies
 // before the flick, but can be no further out than the sharpened one reaches.
 pub fn Flick.point_on(self, pencil: Pencil) -> Vector {
-  outermost = Pencil { ..pencil, length: pencil.length - cost(@strength) }.half_spine()
+  outermost = Pencil { ..pencil, length: pencil.length - pencil.cost(@strength) }.half_spine()
   pencil.point_along(pencil.distance_to(@spot).clamp(-outermost, outermost))
 }
 
@@ -71,11 +71,15 @@ pub spec fn only_flicks_move(before: Duel, after: Duel) -> Bool {
   }
 }
 
-// No pencil grows, changes sides or returns from the floor, and the bell is never put back.
+// No pencil grows, changes its side or grade, or returns from the floor, and the bell is never put
+// back.
 pub spec fn nothing_comes_back(before: Duel, after: Duel) -> Bool {
   after.flicks_left <= before.flicks_left and every id, was in before.pencils {
     now = after.pencils[id]
-    now.length <= was.length and now.side == was.side and (was.is_on_desk() or not now.is_on_desk())
+    now.length <= was.length
+      and now.side == was.side
+      and now.grade == was.grade
+      and (was.is_on_desk() or not now.is_on_desk())
   }
 }
 
@@ -196,7 +200,7 @@ pub fn Duel.can_flick(self, id: PencilId) -> Bool {
 }
 
 pub fn Duel.allows(self, flick: Flick) -> Bool {
-  @can_flick(flick.pencil) and flick.strength <= strength_limit(@pencils[flick.pencil].length)
+  @can_flick(flick.pencil) and flick.strength <= @pencils[flick.pencil].strength_limit()
 }
 
 // The pencil is sharpened first, and keeps its balance point, so that paying can't tip it off the
@@ -204,15 +208,16 @@ pub fn Duel.allows(self, flick: Flick) -> Bool {
 pub fn Duel.flick(edit self, flick: Flick) -> Bool {
   spec chosen = old @pencils[flick.pencil]
   spec is_ready = old @down_count == 6 and not old @is_moving and not old @is_over()
-  spec can_pay = chosen.length - cost(flick.strength) >= stub_length
+  spec can_pay = chosen.length - chosen.cost(flick.strength) >= stub_length
   claim result == (is_ready and chosen.side == old @turn and chosen.is_on_desk() and can_pay)
   claim if result { @flicks_left == old @flicks_left - 1 } else { identical(self, old self) }
   claim if result { @is_moving and @turn == old @turn and @down_count == 6 }
 
-  // The pencil that's flicked pays exactly the price, and no other pays anything.
+  // The pencil that's flicked pays exactly its own price, and no other pays anything.
   claim every id, pencil in old @pencils {
     @pencils[id].length
-      == pencil.length - (if result and id == flick.pencil { cost(flick.strength) } else { 0 })
+      == pencil.length
+        - (if result and id == flick.pencil { pencil.cost(flick.strength) } else { 0 })
   }
 
   // Nothing grows back, and nothing is moved on or off the desk.
@@ -241,13 +246,23 @@ pub fn Duel.flick(edit self, flick: Flick) -> Bool {
   if not @allows(flick) { return false }
   edit pencil = @pencils[flick.pencil]
   point = flick.point_on(pencil)
-  pencil.length -= cost(flick.strength)
+  pencil.length -= pencil.cost(flick.strength)
   var struck = pencil.body()
   struck.strike(point, flick.direction(), F64(flick.strength) * finger_speed_per_strength)
   pencil.motion = struck.motion
   @flicks_left -= 1
   @is_moving = true
   true
+}
+
+// Before the grade set the price, every pencil paid as an HB does. This is only for playing over a
+// flick that was saved then.
+pub fn Duel.flick_at_flat_price(edit self, flick: Flick) -> Bool {
+  grade = @pencils[flick.pencil].grade
+  @pencils[flick.pencil].grade = :medium
+  is_played = @flick(flick)
+  @pencils[flick.pencil].grade = grade
+  is_played
 }
 
 // Plays out one tick of a flick. The turn passes once everything has stopped or fallen.

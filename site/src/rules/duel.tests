@@ -89,7 +89,13 @@ test "any pencil is struck at its marker, which is as near the chosen spot as it
   var duel = Duel(:maths, :red)
   duel.pencils[1].length = length
   duel.pencils[1].motion.angle = F64(heading - 90).to_radians()
-  flick = Flick { pencil: 1, spot, heading, strength: min(wanted, strength_limit(length)) }
+  flick = Flick {
+    pencil: 1,
+    spot,
+    heading,
+    strength: min(wanted, duel.pencils[1].strength_limit()),
+  }
+
   marker = flick.point_on(duel.pencils[1])
   expect duel.flick(flick)
 
@@ -155,7 +161,7 @@ test "the same holds where the pencils are crowded together" (layout: Layout, se
   var duel = crowded(layout, Vector { x: -30.0, y: 60.0 }, edit rng)
   for _ in 0..6 {
     pencil: PencilId = rng.below(3) + 3 * Int(duel.turn)
-    strength = rng.between(1, strength_limit(duel.pencils[pencil].length))
+    strength = rng.between(1, duel.pencils[pencil].strength_limit())
     _ = duel.flick(Flick {
       pencil,
       spot: rng.between(-100, 100),
@@ -182,6 +188,7 @@ test "the same holds for a pencil that's wedged at both ends" (seed: Int) {
   }
 }
 
+// This duel was played at the flat price. Blue's 2B couldn't pay for these flicks by its grade.
 test "nothing overlaps in a duel where Red keeps to the middle of the desk" {
   var duel = Duel(:lunch, :blue)
   for (pencil, spot, heading, strength) in [
@@ -190,7 +197,7 @@ test "nothing overlaps in a duel where Red keeps to the middle of the desk" {
     (3, -68, 47, 64), (2, 0, 328, 30), (3, 0, 120, 31), (1, 0, 346, 30), (3, 22, 37, 65),
     (2, 0, 307, 30), (3, 39, 126, 26), (1, 0, 323, 30), (4, 5, 34, 57), (2, 0, 287, 30),
   ] {
-    expect duel.flick(Flick { pencil, spot, heading, strength })
+    expect duel.flick_at_flat_price(Flick { pencil, spot, heading, strength })
     duel.watch()
   }
 }

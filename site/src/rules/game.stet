@@ -5,7 +5,7 @@ import ./computer { Level, Search }
 import ./desk { Knock }
 import ./duel { Duel, Flick, PencilId, has_put_down, nothing_comes_back, only_flicks_move }
 import ./layout { Layout, Opening }
-import ./pencil { Pencil, Side }
+import ./pencil { Grade, Pencil, Side }
 import ./place { Place }
 import ./sharpening { cost }
 import ./survey { Survey, is_full_survey }
@@ -19,7 +19,14 @@ pub data Setup {
 }
 
 // All that it takes to play a duel over again, since a flick always ends the same way.
-pub data Transcript { setup: Setup, places: List<Place> = [], flicks: List<Flick> }
+pub data Transcript {
+  setup: Setup,
+  places: List<Place> = [],
+  flicks: List<Flick>,
+  // A save from before the grade set the price has none, and all its flicks paid the flat price.
+  flat_count: Int? = none,
+}
+
 pub Transcript is Json { is_saved = true }
 
 pub type Game {
@@ -29,13 +36,19 @@ pub type Game {
   pub readonly duel_number: Int = 1,
   pub readonly places: List<Place> = [],
   pub readonly flicks: List<Flick> = [],
+  // The first this many flicks were played before the grade set the price, and paid as an HB does.
+  pub readonly flat_count: Int = 0,
   // The pencils as they were before the latest flick.
   pub readonly earlier_pencils: List<Pencil> = [],
 }
   // The places and flicks that are noted account for every turn and every millimeter that's spent.
   claim @duel.down_count == @places.size + (if @setup.opening == :usual { 6 } else { 0 })
   claim @duel.flicks_left == 24 - @flicks.size
-  claim every id, pencil in @duel.pencils { pencil.length == 150 - spent(@flicks, id) }
+  claim 0 <= @flat_count <= @flicks.size
+  claim every id, pencil in @duel.pencils {
+    flat = spent(@flicks[..@flat_count], id, :medium)
+    pencil.length == 150 - flat - spent(@flicks[@flat_count..], id, pencil.grade)
+  }
   claim (@duel.turn == @setup.first)
     == (((@places.size + @flicks.size) % 2 == 0) != @duel.is_moving)
   claim every method { is_fair_step(old self, self) }
@@ -49,8 +62,8 @@ pub type Game {
     before Duel.tick(duel) { identical(duel, old @duel) }
   }
 
-spec fn spent(flicks: [Flick], id: Int) -> Int {
-  flicks.sum(flick => if flick.pencil == id { cost(flick.strength) } else { 0 })
+spec fn spent(flicks: [Flick], id: Int, grade: Grade) -> Int {
+  flicks.sum(flick => if flick.pencil == id { cost(grade, flick.strength) } else { 0 })
 }
 
 // A duel changes only by an allowed place, by an allowed flick, by its sliding, or by starting a
@@ -76,10 +89,11 @@ spec fn has_flicked(before: Game, after: Game) -> Bool {
   any Duel.flick(flicked, flick) returned true {
     is_paid_for = every id, was in before.duel.pencils {
       paid = was.length - flicked.pencils[id].length
-      paid == if id == flick.pencil { cost(flick.strength) } else { 0 }
+      paid == if id == flick.pencil { was.cost(flick.strength) } else { 0 }
     }
 
     is_noted = after.flicks == before.flicks + [flick]
+      and after.flat_count == before.flat_count
       and after.places == before.places
       and identical(after.earlier_pencils, before.duel.pencils)
     is_same_duel = after.setup == before.setup and after.duel_number == before.duel_number
@@ -117,7 +131,7 @@ pub fn Game.new(setup: Setup) -> Game {
 }
 
 pub fn Game.transcript(self) -> Transcript {
-  Transcript { setup: @setup, places: @places, flicks: @flicks }
+  Transcript { setup: @setup, places: @places, flicks: @flicks, flat_count: @flat_count }
 }
 
 // The game once these pencils are down and these flicks have come to rest, or none if the rules
@@ -127,15 +141,26 @@ pub fn Game.replay(transcript: Transcript) -> Game? {
     game.setup == transcript.setup
       and game.places == transcript.places
       and game.flicks == transcript.flicks
+      and game.flat_count == (transcript.flat_count else transcript.flicks.size)
       and not game.duel.is_moving
   }
 
+  flat_count = transcript.flat_count else transcript.flicks.size
+  if not (0 <= flat_count <= transcript.flicks.size) { return none }
   var game = Game { ..Game(transcript.setup), duel_number: 2 }
   for place in transcript.places {
     if not game.put_down(place) { return none }
   }
 
-  for flick in transcript.flicks {
+  for flick in transcript.flicks[..flat_count] {
+    game.earlier_pencils = game.duel.pencils
+    if not game.duel.flick_at_flat_price(flick) { return none }
+    game.flicks.push(flick)
+    game.flat_count += 1
+    game.duel.settle()
+  }
+
+  for flick in transcript.flicks[flat_count..] {
     if not game.play(flick) { return none }
     game.duel.settle()
   }

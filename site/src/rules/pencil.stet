@@ -1,7 +1,7 @@
 // The players' pencils.
 import ./body { Body, Motion, Shape }
 import ./desk
-import ./sharpening { Length }
+import ./sharpening { Length, Strength }
 import ./vector { Vector }
 
 pub const radius = 5.5
@@ -17,7 +17,7 @@ pub fn Side.other(self) -> Side {
   if self == :red { :blue } else { :red }
 }
 
-// A grade only tells a side's three pencils apart. They all slide alike.
+// A grade sets the price of a flick, and nothing else. They all slide alike.
 pub table Grade | stamp: Str {
   soft          | "2B"
   medium        | "HB"
@@ -33,6 +33,8 @@ pub data Pencil { side: Side, grade: Grade, length: Length = sharpening.new_leng
 pub fn Pencil.name(self) -> Text { "{@side.title} {@grade.stamp}" }
 pub fn Pencil.is_on_desk(self) -> Bool { desk.holds(@motion) }
 pub fn Pencil.half_spine(self) -> F64 { F64(@length) / 2.0 - radius }
+pub fn Pencil.cost(self, strength: Strength) -> Int { sharpening.cost(@grade, strength) }
+pub fn Pencil.strength_limit(self) -> Strength { sharpening.strength_limit(@grade, @length) }
 
 // These two measure from the balance point, toward the tip.
 pub fn Pencil.distance_to(self, spot: Spot) -> F64 { @half_spine() * F64(spot) / 100.0 }

@@ -1,46 +1,61 @@
 // What a flick costs. All lengths here are whole millimeters.
+import ./pencil { Grade }
 
 pub const new_length = 150
 pub const stub_length = 30
 pub const free_strength = 30
 pub const full_strength = 100
 
+// This is an HB's.
 const full_cost = 40
 
 pub type Length = Int where stub_length <= it <= new_length
 pub type Strength = Int where 1 <= it <= full_strength
 
-// The cost follows the flick's energy, which grows with the square of its strength.
-pub fn cost(strength: Strength) -> Int {
-  claim 0 <= result <= full_cost
-  claim (result == 0) == (strength <= free_strength)
-
+// Wear follows the flick's energy, which grows with the square of its strength.
+fn wear(strength: Strength, at_full_strength: Int) -> Int {
   if strength <= free_strength { return 0 }
   free_energy = free_strength * free_strength
   paid_energy = strength * strength - free_energy
-  (paid_energy * full_cost).ceil_div(full_strength * full_strength - free_energy)
+  (paid_energy * at_full_strength).ceil_div(full_strength * full_strength - free_energy)
+}
+
+// A 2B pays a quarter more than an HB, and a 2H a quarter less.
+pub fn cost(grade: Grade, strength: Strength) -> Int {
+  claim 0 <= result <= 50
+  claim (result == 0) == (strength <= free_strength)
+
+  match grade {
+    :soft => (wear(strength, full_cost) * 5).ceil_div(4)
+    :medium => wear(strength, full_cost)
+    // Taking the quarter off an HB's rounded price would make strengths 37 and 42 cost the same.
+    :hard => wear(strength, full_cost * 3 / 4)
+  }
 }
 
 // The figures are written out, so that a slip in a constant can't take the claims along with it.
-pub proof fn keeps_to_the_rule_book(strength: Strength, length: Length) {
-  claim (cost(strength) == 0) == (strength <= 30)
-  claim cost(strength) <= cost(100) == 40
+pub proof fn keeps_to_the_rule_book(grade: Grade, strength: Strength, length: Length) {
+  claim (cost(grade, strength) == 0) == (strength <= 30)
+  claim cost(grade, strength) <= cost(grade, 100)
+  claim cost(:soft, 100) == 50 and cost(:medium, 100) == 40 and cost(:hard, 100) == 30
   claim 30 <= length <= 150
 }
 
-pub proof fn harder_is_never_cheaper(softer: Strength, harder: Strength) {
-  claim if softer <= harder { cost(softer) <= cost(harder) }
-  claim if free_strength <= softer and softer + 5 <= harder { cost(softer) < cost(harder) }
+pub proof fn harder_is_never_cheaper(grade: Grade, softer: Strength, harder: Strength) {
+  claim if softer <= harder { cost(grade, softer) <= cost(grade, harder) }
+  claim if free_strength <= softer and softer + 5 <= harder {
+    cost(grade, softer) < cost(grade, harder)
+  }
 }
 
-// The hardest flick that a pencil of this length can pay for.
-pub fn strength_limit(length: Length) -> Strength {
+// The hardest flick that a pencil of this grade and length can pay for.
+pub fn strength_limit(grade: Grade, length: Length) -> Strength {
   claim result >= free_strength
   claim every strength: Strength {
-    (strength <= result) == (length - cost(strength) >= stub_length)
+    (strength <= result) == (length - cost(grade, strength) >= stub_length)
   }
 
   var limit: Strength = full_strength
-  while length - cost(limit) < stub_length { limit -= 1 }
+  while length - cost(grade, limit) < stub_length { limit -= 1 }
   limit
 }
