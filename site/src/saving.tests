@@ -280,3 +280,48 @@ test "two tabs each place their own pencils, and a reload never mixes them" {
   first.reload()
   expect scene(first) == scene(second)
 }
+
+// These flicks, and what the tests expect of them, are as the page gave them at the flat price.
+fn saved_at_flat_price(flicks: Str) -> BrowserTab {
+  tab = two_friends()
+  setup = `{"layout":"maths","computer":null,"first":"red","opening":"usual"}`
+  tab.store(:local, "duel", "\{\"setup\":{setup},\"places\":[],\"flicks\":[{flicks}]}")
+  tab.reload()
+  tab
+}
+
+test "a pencil that was knocked off at the flat price stays off, and new flicks pay by grade" {
+  tab = saved_at_flat_price(`{"pencil":0,"spot":0,"heading":30,"strength":100}`)
+  expect news(tab) == ["Blue to flick", "Red 2B paid 40 mm. Blue HB fell off!"]
+  expect placement_of(tab, "Red 2B") == "translate(256.3 -58.2) rotate(82.1)"
+  for (name, paid) in [("Blue 2H", 3), ("Red 2B", 5)] {
+    flick(tab, name, 40)
+    expect news(tab)[1] == "{name} paid {paid} mm."
+    played = scene(tab)
+    tab.reload()
+    expect scene(tab) == played
+  }
+
+  expect lengths(tab) == "105 mm, 150 mm, 150 mm, 150 mm, fell, 147 mm"
+}
+
+test "at the flat price, a saved 2B can have paid for more, and a 2H gets no length back" {
+  tab = saved_at_flat_price(
+    [
+      `{"pencil":0,"spot":100,"heading":20,"strength":100}`,
+      `{"pencil":5,"spot":0,"heading":161,"strength":40}`,
+      `{"pencil":0,"spot":100,"heading":336,"strength":100}`,
+      `{"pencil":5,"spot":0,"heading":57,"strength":40}`,
+      `{"pencil":0,"spot":100,"heading":241,"strength":100}`,
+      `{"pencil":5,"spot":0,"heading":61,"strength":40}`,
+    ].join(",")
+  )
+  expect lengths(tab) == "30 mm, 150 mm, 150 mm, 150 mm, 150 mm, 138 mm"
+  expect placement_of(tab, "Blue 2H") == "translate(155.7 -11.1) rotate(103.6)"
+
+  // The next duel has nothing of the flat price.
+  start_duel(tab, "A friend")
+  flick(tab, "Red 2B", 40)
+  tab.reload()
+  expect lengths(tab) == "145 mm, 150 mm, 150 mm, 150 mm, 150 mm, 150 mm"
+}

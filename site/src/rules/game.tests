@@ -6,6 +6,11 @@ fn Game.rest(edit self) {
   while @duel.is_moving { _ = @tick() }
 }
 
+// Whichever pencil is drawn, its counterpart on the side to play is used.
+fn Game.counterpart(self, drawn: Flick) -> Flick {
+  Flick { ..drawn, pencil: drawn.pencil % 3 + 3 * Int(@duel.turn) }
+}
+
 fn replays(flicks: [Flick]) -> Bool {
   Game.replay(Transcript { setup: Setup {}, flicks }) is not none
 }
@@ -37,12 +42,44 @@ test "a transcript that's taken as a flick begins gives back the duel just as th
   }
 
   for drawn in flicks[..min(flicks.size, 8)] {
-    // Whichever pencil is drawn, its counterpart on the side to play is used.
-    flick = Flick { ..drawn, pencil: drawn.pencil % 3 + 3 * Int(game.duel.turn) }
+    flick = game.counterpart(drawn)
     _ = game.flick_by_hand(flick) or game.flick_by_computer(flick)
     transcript = game.transcript()
     game.rest()
     expect Game.replay(transcript) == game
+  }
+}
+
+test "a duel that began at the flat price goes on by grade, and is played over just as it went" (
+  layout: Layout,
+  earlier: List<Flick>,
+  later: List<Flick>,
+) {
+  setup = Setup { layout, computer: none }
+  var game = Game(setup)
+  for drawn in earlier[..min(earlier.size, 4)] {
+    flicks = game.flicks + [game.counterpart(drawn)]
+    if Game.replay(Transcript { setup, flicks }) is some(longer) { game = longer }
+  }
+
+  for drawn in later[..min(later.size, 4)] {
+    flick = game.counterpart(drawn)
+    was = copy game.duel.pencils[flick.pencil]
+    if not game.flick_by_hand(flick) { continue }
+    expect game.duel.pencils[flick.pencil].length == was.length - cost(was.grade, flick.strength)
+    game.rest()
+    expect Game.replay(game.transcript())?.duel == game.duel
+  }
+}
+
+test "a transcript is refused if its count of flat prices doesn't fit its flicks" {
+  flat_count = each(-1, 0, 1, 2)
+  transcript = Transcript { setup: Setup {}, flicks: [backward(0, 40)], flat_count }
+  length = Game.replay(transcript).map(game => Int(game.duel.pencils[0].length))
+  expect length == match flat_count {
+    0 => some(145)
+    1 => some(146)
+    else => none
   }
 }
 
