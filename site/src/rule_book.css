@@ -12,22 +12,28 @@ svg {
 }
 
 .prices {
-  display: grid;
-  grid-template-columns: repeat(5, minmax(0, 1fr));
-  margin: 0;
-  padding: 0.5rem 0;
+  padding: 0.4rem;
   border-radius: 0.3rem;
   background: #fff3b5;
-  font-size: min(1em, 3.2vw);
+}
+
+/* On a phone, a data table would otherwise reach out past its box. */
+.prices :global(*) {
+  margin: 0;
+  background: none;
+}
+
+.prices :global(:is(th, td)) {
+  height: auto;
+  padding: 0.15rem 0;
+  border: 0;
+  color: inherit;
+  font-size: min(1em, 3.6vw);
+  font-weight: bold;
   text-align: center;
 }
 
-dt {
+.prices :global(:is(th, td):first-child) {
   color: var(--faint-ink);
-  font-size: 0.9em;
-}
-
-dd {
-  margin: 0;
-  font-weight: bold;
+  font-weight: normal;
 }

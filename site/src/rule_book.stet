@@ -1,10 +1,12 @@
 // The rules, as a player reads them. The figures come from the code that keeps them.
+import fields
+import extra/data_table
 import widgets/dialog { Dialog }
 import ./art/pencil_art { PencilArt }
 import ./rules/body { Motion }
 import ./rules/duel { flicks_before_bell }
 import ./rules/forecast
-import ./rules/pencil { Pencil }
+import ./rules/pencil { Grade, Pencil }
 import ./rules/place { most_forward }
 import ./rules/sharpening { Strength, free_strength, full_strength, stub_length }
 import ./rules/vector { Vector }
@@ -12,6 +14,27 @@ import ./words
 
 const sample_strengths: List<Strength> = [free_strength, 40, 60, 80, full_strength]
 const sample = Pencil { side: :red, grade: :medium, motion: Motion { center: Vector {} } }
+
+data PriceRow { strength: Strength, soft: Text, medium: Text, hard: Text }
+PriceRow is fields.Fields
+
+fn price_row(strength: Strength) -> PriceRow {
+  PriceRow {
+    strength,
+    soft: words.price(:soft, strength),
+    medium: words.price(:medium, strength),
+    hard: words.price(:hard, strength),
+  }
+}
+
+view Prices() {
+  live columns = [data_table.column("strength", "Strength", sortable: false)] + Grade.all.map(
+    grade => data_table.column(grade.name, grade.stamp, sortable: false)
+  )
+  live prices = data_table.table(sample_strengths.map(price_row), row => "{row.strength}", @columns)
+
+  <div class="prices"><data_table.Table table={@prices} label="Prices" cards={false}/></div>
+}
 
 pub view RuleBook(on.close) {
   <Dialog class="paper" aria-label="The rules" on.close={on.close()}>
@@ -31,14 +54,12 @@ pub view RuleBook(on.close) {
     </svg>
     <p>
       <b>"Pay for strength with length. "</b>
-      "A hard flick sharpens the pencil that makes it, for good. A stub is hard to hit, but light and easy to shove. "
+      "A hard flick sharpens the pencil that makes it, for good. "
+      "Soft lead wears faster, so a 2B pays a quarter more than an HB, and a 2H a quarter less. "
+      "A stub is hard to hit, but light and easy to shove. "
       "No pencil goes below {stub_length} mm, so a short one can only flick as hard as it can pay for."
     </p>
-    <dl class="prices">
-      for strength in sample_strengths {
-        <div><dt>"Strength {strength}"</dt><dd>{words.price(:medium, strength)}</dd></div>
-      }
-    </dl>
+    <Prices/>
     <p>
       <b>"Beat the bell. "</b>
       "It rings after {flicks_before_bell / 2} flicks each. Then the side with more pencils wins, and their total length settles a tie."
