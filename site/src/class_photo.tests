@@ -33,6 +33,17 @@ test "at the bell the survivors line up by height, and length settles a tie" {
   expect tab.attribute(last, "transform") == "translate(0 -73) rotate(-90)"
 }
 
+test "the same flick costs a 2H less than a 2B, which can settle the duel" {
+  tab = two_friends()
+  flick(tab, "Red 2H", 40)
+  flick(tab, "Blue 2B", 40)
+  dawdle(tab, 11)
+  expect result_of(tab)[..2]
+    == ["Red wins!", "The bell rang at 3 each, so it went to length: 447 mm against 445 mm."]
+  expect tab.texts(css(".photo .name"))[4..] == ["Red 2H", "Blue 2B"]
+  expect tab.texts(css(".photo .height"))[4..] == ["147 mm", "145 mm"]
+}
+
 test "at the bell the side with more pencils wins" {
   tab = two_friends()
   dawdle(tab, 11)

@@ -1,5 +1,5 @@
 import test_tabs { css, role }
-import ./helpers { flick, lengths, news, placement_of, readings, two_friends, wait_for_rest }
+import ./helpers { flick, lengths, news, placement_of, readings, scene, two_friends, wait_for_rest }
 
 with test_tabs
 
@@ -19,6 +19,76 @@ test "the price that's quoted is the price that's paid" {
 
   // The tip is drawn half of 146 mm from the balance point.
   expect tab.count(css("[data-piece='Red HB'] .pencil-art > [transform='translate(73)']")) == 1
+}
+
+test "the tag, the Flick button and the bill give each pencil's own price" {
+  tab = two_friends()
+  side = each("Red", "Blue")
+  if side == "Blue" { flick(tab, "Red HB", 1) }
+  for (grade, prices, bill) in [
+    ("2B", ["free", "−5 mm", "−15 mm", "−50 mm"], "150 → 100 mm"),
+    ("HB", ["free", "−4 mm", "−12 mm", "−40 mm"], "150 → 110 mm"),
+    ("2H", ["free", "−3 mm", "−9 mm", "−30 mm"], "150 → 120 mm"),
+  ] {
+    tab.click("{side} {grade}")
+    for i, strength in [30, 40, 60, 100] {
+      tab.type("Strength", "{strength}")
+      expect tab.texts(css(".tag, #price")) == [prices[i], prices[i]]
+    }
+
+    expect tab.texts(css("#bill")) == [bill]
+  }
+}
+
+test "a price that had to be rounded is paid just as it's quoted" {
+  (name, strength, paid) = each(("Red 2B", 31, 2), ("Red 2H", 31, 1), ("Red 2H", 37, 2))
+  tab = two_friends()
+  tab.click(name)
+  tab.type("Strength", "{strength}")
+  expect tab.texts(css(".tag, #bill, #price"))
+    == ["−{paid} mm", "150 → {150 - paid} mm", "−{paid} mm"]
+  tab.click("Flick")
+  expect news(tab)[1] == "{name} paid {paid} mm."
+}
+
+test "each pencil pays by its grade, and a reload shows the same scene" {
+  tab = two_friends()
+  for (name, strength, paid) in [
+    ("Red 2B", 40, 5), ("Blue 2H", 50, 6), ("Red 2B", 50, 10), ("Blue HB", 40, 4),
+  ] {
+    flick(tab, name, strength)
+    expect news(tab)[1] == "{name} paid {paid} mm."
+  }
+
+  expect lengths(tab) == "135 mm, 150 mm, 150 mm, 150 mm, 146 mm, 144 mm"
+  expect tab.texts(css(".total")) == ["435 mm", "440 mm"]
+  played = scene(tab)
+  tab.reload()
+  expect scene(tab) == played
+}
+
+test "at full strength a 2B is too light to knock Blue's HB off, but at 90 it isn't" {
+  (strength, report) =
+    each((100, "Red 2B paid 50 mm. Red 2B fell off!"), (90, "Red 2B paid 40 mm. Blue HB fell off!"))
+  tab = two_friends()
+  flick(tab, "Red 2B", strength, swerve: 10)
+  expect news(tab)[1] == report
+}
+
+test "a worn 2B can flick only as hard as it can pay for at its own price" {
+  tab = two_friends()
+  for (strength, spot) in [(100, 100), (90, -100)] {
+    flick(tab, "Red 2B", strength, spot: spot)
+    flick(tab, "Blue HB", 1)
+  }
+
+  // It has 30 mm to spare, which would buy an HB strength 87.
+  tab.click("Red 2B")
+  expect tab.attribute("Strength", "max") == "79"
+  tab.type("Strength", "79")
+  expect readings(tab)[2] == "79 of 79" and tab.texts(css("#bill")) == ["60 → 30 mm"]
+  tab.click("Flick")
+  expect lengths(tab).starts_with("30 mm")
 }
 
 test "only the side to play can pick a pencil, and nobody can while one is sliding" {

@@ -82,6 +82,35 @@ test "a pencil is struck at its marker" with test_tabs {
   expect blow(tab, length).is_near(toward_tip, 0.001)
 }
 
+fn position(transform: Text?) -> Vector {
+  Vector { x: number_between(transform, "translate(", " "), y: number_between(transform, " ", ")") }
+}
+
+test "at full strength, the outermost spot depends on the grade" with test_tabs {
+  (name, degrees, toward_tip) =
+    each(("Red 2B", -18.0, 44.5), ("Red HB", -90.0, 49.5), ("Red 2H", 18.0, 54.5))
+  tab = two_friends()
+  tab.click(name)
+  tab.type("Strike", "100")
+  tab.type("Strength", "100")
+  axis = Vector.at_angle(F64(degrees).to_radians())
+  marker = position(tab.attribute(css(".guide"), "transform"))
+  miss = marker - position(placement_of(tab, name)) - axis * toward_tip
+  expect miss.x.abs() < 0.051 and miss.y.abs() < 0.051
+
+  // Only the part of the blow that's square to the pencil spins it.
+  tab.click("Flick")
+  style = tab.attribute(css("[data-piece='{name}']"), "style")
+  drift = Vector {
+    x: number_between(style, "--drift-x:", "px"),
+    y: number_between(style, "--drift-y:", "px"),
+  }
+
+  spin = 4.0 * number_between(style, "--twirl:", "rad")
+  spread = toward_tip * toward_tip / 3.0 + 5.5 * 5.5 / 2.0
+  expect (spread * spin / (5.0 * drift.dot(axis.quarter_turned()))).is_near(toward_tip, 0.001)
+}
+
 fn covers(tab: BrowserTab, selector: Str) -> Bool {
   (tag, other) = (tab.bounding_box(css(".tag")), tab.bounding_box(css(selector)))
   other.x - tag.width < tag.x < other.x + other.width

@@ -33,6 +33,16 @@ test "six presses of Put down take turns, and give the usual duel" {
   expect news(tab)[1] == "Red 2B paid 50 mm. Red 2B fell off!"
 }
 
+test "a pencil that's been put down pays by its grade" {
+  tab = two_friends_placing()
+  put_usually(tab, 6)
+  flick(tab, "Red 2H", 60)
+  expect news(tab)[1] == "Red 2H paid 9 mm."
+  expect lengths(tab) == "150 mm, 150 mm, 141 mm, 150 mm, 150 mm, 150 mm"
+  flick(tab, "Blue 2B", 30)
+  expect news(tab)[1] == "That flick was free."
+}
+
 test "the ink pot blocks a pencil, until it only touches" {
   tab = two_friends_placing()
   expect readings(tab) == ["115 mm", "138 mm left", "18° left"]

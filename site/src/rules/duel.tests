@@ -1,5 +1,6 @@
 import random { Rng }
 import ./body { Motion }
+import ./pencil { Grade }
 import ./place { Across, Forward, Turn, usual_place }
 import ./ruler { deepest_overlap }
 import ./sharpening { Length }
@@ -69,6 +70,22 @@ test "a hard flick shortens just its own pencil, and then the turn passes" {
   duel.settle()
   expect duel.pencils.map(pencil => Int(pencil.length)) == [150, 138, 150, 150, 150, 150]
   expect duel.turn == :blue and duel.flicks_left == 23
+}
+
+test "pencils of any grade go alike, once they've been sharpened to the same length" (
+  layout: Layout,
+  grade: Grade,
+  heading: Heading,
+  strength: Strength,
+) {
+  var usual = Duel(layout, :red), regraded = Duel(layout, :red)
+  for edit pencil in regraded.pencils { pencil.grade = grade }
+  usual.pencils[1].length = 100 + usual.pencils[1].cost(strength)
+  regraded.pencils[1].length = 100 + regraded.pencils[1].cost(strength)
+  flick = Flick { pencil: 1, spot: 0, heading, strength }
+  usual.play(flick)
+  regraded.play(flick)
+  expect regraded.bodies() == usual.bodies()
 }
 
 test "the end that's struck leads the way" {
