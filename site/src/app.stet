@@ -10,6 +10,7 @@ import ./notebook { Notebook }
 import ./play
 import ./rule_book { RuleBook }
 import ./rules/computer { Search }
+import ./rules/duel { Duel }
 import ./rules/game as games { Game, is_full_search }
 import ./saving
 import ./sound { SoundSwitch }
@@ -30,6 +31,10 @@ claim never uses saving.save except [
   current.flick_by_hand,
   current.flick_by_computer,
 ]
+
+// Only a flick that was saved at the flat price pays that. Even the outlines and the computer's
+// trials go by grade.
+claim never uses Duel.flick_at_flat_price except [Game.replay]
 
 // A person flicks only by letting go of a pull, or from the sliders' form.
 claim never uses Game.flick_by_hand except [aiming.let_go, Controls]

@@ -28,9 +28,8 @@ fn price_row(strength: Strength) -> PriceRow {
 }
 
 view Prices() {
-  live columns = [data_table.column("strength", "Strength", sortable: false)] + Grade.all.map(
-    grade => data_table.column(grade.name, grade.stamp, sortable: false)
-  )
+  live columns = [data_table.column("strength", "Strength", sortable: false)]
+    + Grade.all.map(grade => data_table.column(grade.name, grade.stamp, sortable: false))
   live prices = data_table.table(sample_strengths.map(price_row), row => "{row.strength}", @columns)
 
   <div class="prices"><data_table.Table table={@prices} label="Prices" cards={false}/></div>

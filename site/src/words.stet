@@ -10,6 +10,21 @@ pub fn price(grade: Grade, strength: Strength) -> Text {
   if cost(grade, strength) == 0 { "free" } else { "−{cost(grade, strength)} mm" }
 }
 
+// The price that's quoted for a pencil is the length that it then loses.
+pub proof fn quote_is_paid(duel: Duel, flick: Flick) {
+  require duel.allows(flick)
+
+  spec was = duel.pencils[flick.pencil]
+  spec paid = was.length - flicked(duel, flick).pencils[flick.pencil].length
+  claim price(was.grade, flick.strength) == if paid == 0 { "free" } else { "−{paid} mm" }
+}
+
+spec fn flicked(duel: Duel, flick: Flick) -> Duel {
+  var after = duel
+  _ = after.flick(flick)
+  after
+}
+
 pub fn place(spot: Spot) -> Text {
   if spot == 0 { "the middle" } else if spot > 0 { "{spot}% to tip" } else { "{-spot}% to eraser" }
 }

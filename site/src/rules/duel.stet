@@ -6,7 +6,7 @@ import ./desk { Knock }
 import ./layout { Layout, Opening, starting_pencils }
 import ./pencil { Pencil, Side, Spot }
 import ./place { Place, is_in_own_zone }
-import ./sharpening { Strength, stub_length }
+import ./sharpening { Strength, cost, stub_length }
 import ./vector { Vector }
 
 pub const pencil_count = 6
@@ -89,6 +89,8 @@ pub fn Duel.new(layout: Layout, first: Side, opening: Opening = :usual) -> Duel 
   claim every id, pencil in result.pencils {
     pencil.length == 150 and pencil.is_on_desk() and (pencil.side == :red) == (id < 3)
   }
+
+  claim result.pencils.map(pencil => pencil.grade) == [:soft, :medium, :hard, :soft, :medium, :hard]
 
   down_count = if opening == :usual { pencil_count } else { 0 }
   Duel { pencils: starting_pencils(), clutter: layout.clutter(), turn: first, down_count }
@@ -258,6 +260,11 @@ pub fn Duel.flick(edit self, flick: Flick) -> Bool {
 // Before the grade set the price, every pencil paid as an HB does. This is only for playing over a
 // flick that was saved then.
 pub fn Duel.flick_at_flat_price(edit self, flick: Flick) -> Bool {
+  claim every id, pencil in old @pencils {
+    paid = if result and id == flick.pencil { cost(:medium, flick.strength) } else { 0 }
+    @pencils[id].length == pencil.length - paid
+  }
+
   grade = @pencils[flick.pencil].grade
   @pencils[flick.pencil].grade = :medium
   is_played = @flick(flick)

@@ -41,6 +41,17 @@ pub proof fn keeps_to_the_rule_book(grade: Grade, strength: Strength, length: Le
   claim 30 <= length <= 150
 }
 
+// Each is within a millimeter of its share of an HB's price, and so is exact where that's whole.
+pub proof fn grades_are_a_quarter_apart(strength: Strength) {
+  spec usual = cost(:medium, strength)
+  claim 0 <= 4 * cost(:soft, strength) - 5 * usual < 4
+  claim -4 < 4 * cost(:hard, strength) - 3 * usual < 4
+}
+
+pub proof fn softer_lead_is_never_cheaper(strength: Strength) {
+  claim cost(:soft, strength) >= cost(:medium, strength) >= cost(:hard, strength)
+}
+
 pub proof fn harder_is_never_cheaper(grade: Grade, softer: Strength, harder: Strength) {
   claim if softer <= harder { cost(grade, softer) <= cost(grade, harder) }
   claim if free_strength <= softer and softer + 5 <= harder {
