@@ -49,7 +49,7 @@ A reload, or opening the page again in the same browser, brings back the duel, a
 - Going Back to the page also finds the duel as it was last saved. There's no sound until something has been pressed.
 - **A browser keeps one duel.** Two open tabs each play their own, and a reload of either brings back whichever was saved last, never a mix.
 
-What's saved is the setup, the places and the flicks, which are played over by the rules as the page opens. So a change to the physics, the prices or a desk would alter people's saved duels, and should come with a new key in site/src/saving.stet. One test holds a saved duel, to notice that.
+What's saved is the setup, the places and the flicks, which are played over by the rules as the page opens. So a change to the physics, the prices or a desk would alter people's saved duels. It should come with a new key in site/src/saving.stet, which drops them, or with a way to play their flicks as they went. The grades' prices have that: a save notes how many of its flicks paid the *flat price*, an HB's, and one without that note paid it for all of them. Some tests hold saved duels, to notice such a change. A page from before the grades' prices ignores the note, and would play every flick over at the flat price.
 
 ## What's proved
 
@@ -58,25 +58,27 @@ These hold for every input to the code in site/src/rules.
 - **Placing.** A place is accepted exactly when a pencil is waiting and isn't found to overlap any clutter or any pencil that's down. That pencil is then down at that place, with its dot in its own zone, and the turn passes. Nothing else on the desk moves, and a refused place changes nothing. Whether two given shapes overlap is only tested.
 - **Until all six are down,** each pencil is 150 mm long, all 24 flicks are left, no flick is accepted and the duel isn't over. The opener places first, and flicks first.
 - **Once a pencil is down, only flicks move it.** Unless a flick begins or is under way, no method of a duel changes such a pencil or the clutter, even one that's added later.
-- **Cost.** A flick is free exactly when its strength is 30 or less, and full strength costs 40 mm. A harder one is never cheaper, and above 30, five more strength always costs more.
-- **Length.** Each side starts with three pencils of 150 mm. A flick takes exactly its cost from the pencil that's flicked, and nothing from any other. Sliding changes no length. Lengths are whole numbers, and no flick leaves one under 30 mm. No method of a duel can lengthen a pencil, even one that's added later.
+- **Cost.** A flick is free exactly when its strength is 30 or less, and full strength costs a 2B 50 mm, an HB 40 and a 2H 30. For each grade, a harder one is never cheaper, and above 30, five more strength always costs more.
+- **Grades.** At the same strength, a 2B never pays less than an HB, nor an HB less than a 2H. A 2B pays a quarter more than an HB, rounded up, and a 2H a quarter less, rounded one way or the other. Each side has one of each, and no method of a duel leaves a pencil with another grade.
+- **Length.** Each side starts with three pencils of 150 mm. A flick takes exactly its grade's price from the pencil that's flicked, and nothing from any other, except that one that was saved at the flat price takes that. Sliding changes no length. Lengths are whole numbers, and no flick leaves one under 30 mm. No method of a duel can lengthen a pencil, even one that's added later.
 - **Strength.** A flick strikes just the chosen pencil, once, at the point that's worked out for its marker, with a finger whose speed depends only on the strength that's paid for. That's the same for both sides.
 - **Turns.** A flick is accepted exactly when all six pencils are down, the last flick has ended, the duel isn't over, and the pencil is on the desk, belongs to the side to play and can pay. A refused flick changes nothing, and an accepted one brings the bell one nearer. The turn passes when a flick ends, and never while a pencil is sliding.
 - **Falling.** Whether a pencil is on the desk depends on its balance point alone. Sharpening moves no balance point, and a fallen pencil never comes back.
 - **The computer.** Each of its trials is a flick that a player would be allowed. Whenever there's a flick to play, each try gives a trial, and it chooses one with the highest score. For a place, it tries exactly 4, 20 or 200 that a player would be allowed, and chooses one that it rates safest.
 - **The end.** A duel is over exactly when no flick is under way, and either 24 have been played or a side has no pencils. The lineup is exactly the pencils on the desk, tallest first. The winner is the side with more of them, or else with more length, and is never a side that has none.
-- **Playing over.** A game's lists of places and flicks account exactly for how many pencils are down, their lengths, whose turn it is and the flicks that are left. If a save is accepted, the game that it gives has that setup and those lists, and is at rest. That an honest save is accepted, and puts everything where it was, is only tested.
+- **Playing over.** A game's lists of places and flicks account exactly for how many pencils are down, their lengths, whose turn it is and the flicks that are left. If a save is accepted, the game that it gives has that setup, those lists and that many flicks at the flat price, and is at rest. That an honest save is accepted, and puts everything where it was, is only tested.
 
 These hold for every handler and task on the page, including any that's added later outside current.stet.
 
 - **A duel changes only by an allowed place, by an allowed flick, by its sliding, or by starting a new one.** So length never comes back on the page either. Only the New duel dialog and the result card can start one.
-- **Each new duel, each place and each flick is saved as it's played,** and no other code calls `save`. The text reads back as that game's setup, places and flicks, and if the browser refuses it, it's asked to remove the old one.
+- **Each new duel, each place and each flick is saved as it's played,** and no other code calls `save`. The text reads back as that game's setup, places, flicks and count of flat prices, and if the browser refuses it, it's asked to remove the old one.
+- **Each new flick pays by its grade.** Nothing but playing over a save uses the flat price, not even the outlines or the computer's trials.
 - **A flick by hand is refused for the computer's pencils,** and the computer's flick for a person's. The game accepts any other flick that the rules allow, and plays the one that it's given. That a pull or the sliders give it the right one is only tested.
 - **The same goes for places.** A person places only by the Put down button, and at the place that's held. The computer places only at its choice from the places that it has tried.
 - **A person flicks only from the sliders' form, or by letting go of a pull** that began where a pencil was found within reach. Finding that pencil is only tested.
 - **The computer flicks only by its choice from exactly 4, 20 or 200 trials,** by its level, of the duel as it stood when it began to think.
 
-It's also proved that pressing the picked pencil again keeps its aim and strength, and in the notebook its spot too.
+It's also proved that pressing the picked pencil again keeps its aim and strength, and in the notebook its spot too. So is that the words for a price, such as "−5 mm", give just what a pencil of that grade loses by the flick. That the tag and the Flick button ask for the picked pencil's price is only tested, as are the notebook's figures, the news and the Rules.
 
 ### Where the proofs stop
 
@@ -87,17 +89,17 @@ It's also proved that pressing the picked pencil again keeps its aim and strengt
 
 ## What's only tested
 
-- **The physics:** sliding, spinning and bouncing, and that a stub is smaller and is shoved further. Generated flicks, from the opening, from heaps of pencils and of a pencil that's wedged at both ends, have to end within four seconds, with nothing as much as 0.1 mm inside anything else after any tick. The code gives a jam 5,000 passes to come apart and then carries on, so that isn't a guarantee.
+- **The physics:** sliding, spinning and bouncing, that a stub is smaller and is shoved further, and that pencils of the same length go alike whatever their grade. Generated flicks, from the opening, from heaps of pencils and of a pencil that's wedged at both ends, have to end within four seconds, with nothing as much as 0.1 mm inside anything else after any tick. The code gives a jam 5,000 passes to come apart and then carries on, so that isn't a guarantee.
 - **Overlaps.** Crossing, lying on top and just touching are tried by hand, and generated places are compared with a second way of measuring. A billionth of a millimeter counts as touching, to allow for rounding.
 - **Placing on the page:** the order of the grades, the sliders, drags, taps and the handle, which stays in the picture, and what's named as in the way.
 - **The computer's places:** that they vary, take under three seconds, and are further from an edge at a higher level.
 - **The computer's judgment,** that it uses its full strength, that its real flick turns out as its trial did, and that a new duel drops what it was thinking.
 - **The starting desks and the aiming outlines.**
 - **The marker:** that it's at the chosen spot, or the outermost one, and is drawn within 0.05 mm of the blow.
-- **Reloading:** while placing, from a save that's older than placing, while a flick slides, while the computer thinks, after the end, with a damaged save, with full storage and in two tabs. test/back_button.py tries Back in Chromium.
+- **Reloading:** while placing, from a save that's older than placing, from one at the flat price that's then played on, while a flick slides, while the computer thinks, after the end, with a damaged save, with full storage and in two tabs. test/back_button.py tries Back in Chromium.
 - **The edge that's drawn.** On a wide screen and on a phone, a pencil falls within a millimeter of where its dot crosses each of the four edges.
 - **The rest of the page:** the mouse, touch and keyboard, interrupted pulls, and the figures, sentences and drawings that it shows. A finger that slips less than ten pixels flicks nothing.
-- **What's in view.** The price tag stays in the picture, and clear of the dot and the marker. On screens of four shapes, picking a pencil in the notebook shows the desk and the sliders together, and the result is scrolled to. A drag from the bare desk leaves the desk and Flick in view, and moving the pencil in hand leaves the desk and Put down in view. With the result put aside, the whole desk shows.
+- **What's in view.** The price tag stays in the picture, and clear of the dot and the marker. On screens of four shapes, picking a pencil in the notebook shows the desk and the sliders together, and the result is scrolled to. A drag from the bare desk leaves the desk and Flick in view, and moving the pencil in hand leaves the desk and Put down in view. With the result put aside, the whole desk shows. The Rules' prices fit a phone without scrolling sideways.
 
 The tests run the sounds, but nobody has listened to them. Their waiting for a first press was only checked by hand. The CSS animations have no tests, except that a fall isn't played again after a reload.
 
@@ -111,4 +113,4 @@ The tests run the sounds, but nobody has listened to them. Their waiting for a f
 | art/ | The drawings of the desk, the pencils and the clutter. |
 | The rest | The views, from app.stet down, with their styles beside them. The claims about the whole page are in app.stet. |
 
-The dialogs and tooltips are Stet's widgets, and the page uses Stet's icons and look. It leaves out widgets/shortcuts, since its one shortcut is Escape, and its other keys are those of the browser's own buttons and sliders. It leaves out extra/gestures, which pans and zooms a whole picture, while a press here has to choose between a pencil, its handle and the desk. The duel isn't in a `storage.slot`, which would follow other tabs, and leave an older save behind when one fails.
+The dialogs and tooltips are Stet's widgets, the Rules' prices are in extra/data_table, and the page uses Stet's icons and look. It leaves out widgets/shortcuts, since its one shortcut is Escape, and its other keys are those of the browser's own buttons and sliders. It leaves out extra/gestures, which pans and zooms a whole picture, while a press here has to choose between a pencil, its handle and the desk. The duel isn't in a `storage.slot`, which would follow other tabs, and leave an older save behind when one fails.
