@@ -57,31 +57,33 @@ These hold for every input to the code in site/src/rules.
 
 - **Placing.** A place is accepted exactly when a pencil is waiting and isn't found to overlap any clutter or any pencil that's down. That pencil is then down at that place, with its dot in its own zone, and the turn passes. Nothing else on the desk moves, and a refused place changes nothing. Whether two given shapes overlap is only tested.
 - **Until all six are down,** each pencil is 150 mm long, all 24 flicks are left, no flick is accepted and the duel isn't over. The opener places first, and flicks first.
-- **Once a pencil is down, only flicks move it.** Unless a flick begins or is under way, no method of a duel changes such a pencil or the clutter, even one that's added later.
-- **Cost.** A flick is free exactly when its strength is 30 or less, and full strength costs a 2B 50 mm, an HB 40 and a 2H 30. For each grade, a harder one is never cheaper, and above 30, five more strength always costs more.
-- **Grades.** At the same strength, a 2B never pays less than an HB, nor an HB less than a 2H. A 2B pays a quarter more than an HB, rounded up, and a 2H a quarter less, rounded one way or the other. Each side has one of each, and no method of a duel leaves a pencil with another grade.
-- **Length.** Each side starts with three pencils of 150 mm. A flick takes exactly its grade's price from the pencil that's flicked, and nothing from any other, except that one that was saved at the flat price takes that. Sliding changes no length. Lengths are whole numbers, and no flick leaves one under 30 mm. No method of a duel can lengthen a pencil, even one that's added later.
+- **Once a pencil is down, only flicks move it.** Between flicks, nothing changes such a pencil or the clutter.
+- **Cost.** A flick is free exactly when its strength is 30 or less, and full strength costs a 2B 50 mm, an HB 40 and a 2H 30. For each grade, a stronger flick is never cheaper, and above 30, five more strength always costs more.
+- **Grades.** At the same strength, a 2B never pays less than an HB, nor an HB less than a 2H. A 2B pays a quarter more than an HB, rounded up, and a 2H a quarter less, rounded one way or the other. Each side has one of each, and a pencil keeps its grade.
+- **Length.** Each side starts with three pencils of 150 mm. A flick takes exactly its grade's price from the pencil that's flicked, and nothing from any other. A flick that was saved before the grades had prices takes an HB's price instead. Sliding changes no length. Lengths are whole numbers, and no flick leaves one under 30 mm. No pencil ever gets longer.
 - **Strength.** A flick strikes just the chosen pencil, once, at the point that's worked out for its marker, with a finger whose speed depends only on the strength that's paid for. That's the same for both sides.
 - **Turns.** A flick is accepted exactly when all six pencils are down, the last flick has ended, the duel isn't over, and the pencil is on the desk, belongs to the side to play and can pay. A refused flick changes nothing, and an accepted one brings the bell one nearer. The turn passes when a flick ends, and never while a pencil is sliding.
 - **Falling.** Whether a pencil is on the desk depends on its balance point alone. Sharpening moves no balance point, and a fallen pencil never comes back.
 - **The computer.** Each of its trials is a flick that a player would be allowed. Whenever there's a flick to play, each try gives a trial, and it chooses one with the highest score. For a place, it tries exactly 4, 20 or 200 that a player would be allowed, and chooses one that it rates safest.
 - **The end.** A duel is over exactly when no flick is under way, and either 24 have been played or a side has no pencils. The lineup is exactly the pencils on the desk, tallest first. The winner is the side with more of them, or else with more length, and is never a side that has none.
-- **Playing over.** A game's lists of places and flicks account exactly for how many pencils are down, their lengths, whose turn it is and the flicks that are left. If a save is accepted, the game that it gives has that setup, those lists and that many flicks at the flat price, and is at rest. That an honest save is accepted, and puts everything where it was, is only tested.
+- **Playing over.** The places and flicks that a game has noted account exactly for how many pencils are down, their lengths, whose turn it is and the flicks that are left. If a save is accepted, it gives a game at rest, with the same setup, places and flicks, and the same number of those at the flat price.
 
-These hold for every handler and task on the page, including any that's added later outside current.stet.
+These hold while the page stays open, for all its code, including any that's added later outside current.stet.
 
-- **A duel changes only by an allowed place, by an allowed flick, by its sliding, or by starting a new one.** So length never comes back on the page either. Only the New duel dialog and the result card can start one.
-- **Each new duel, each place and each flick is saved as it's played,** and no other code calls `save`. The text reads back as that game's setup, places, flicks and count of flat prices, and if the browser refuses it, it's asked to remove the old one.
+- **A duel changes only by an allowed place, by an allowed flick, by its sliding, or by starting a new one.** So length never comes back. Only the New duel dialog and the result card can start one.
+- **Each new duel, each place and each flick is saved as it's played.** That's proved for a new duel, but only tested for places and flicks. It's also proved that nothing else calls `save`, that a save holds the game's setup, places, flicks and count of flat prices, and that a browser that refuses a save is asked to remove the old one.
 - **Each new flick pays by its grade.** Nothing but playing over a save uses the flat price, not even the outlines or the computer's trials.
 - **A flick by hand is refused for the computer's pencils,** and the computer's flick for a person's. The game accepts any other flick that the rules allow, and plays the one that it's given. That a pull or the sliders give it the right one is only tested.
-- **The same goes for places.** A person places only by the Put down button, and at the place that's held. The computer places only at its choice from the places that it has tried.
-- **A person flicks only from the sliders' form, or by letting go of a pull** that began where a pencil was found within reach. Finding that pencil is only tested.
+- **Neither a person nor the computer can place the other's pencils.** A person places only from the Put down button, and at the place that's held. The computer places only at its choice from the places that it has tried.
+- **A person flicks only from the notebook's controls, or by a pull** that began where a pencil was found within reach. Finding that pencil is only tested.
 - **The computer flicks only by its choice from exactly 4, 20 or 200 trials,** by its level, of the duel as it stood when it began to think.
 
 It's also proved that pressing the picked pencil again keeps its aim and strength, and in the notebook its spot too. So is that the words for a price, such as "−5 mm", give just what a pencil of that grade loses by the flick. That the tag and the Flick button ask for the picked pencil's price is only tested, as are the notebook's figures, the news and the Rules.
 
 ### Where the proofs stop
 
+- **Reloading is only tested.** No proof says that the page opens with the saved duel, that an honest save is accepted, or that everything is back where it was. With two tabs open, a reload can bring back the other tab's duel, and with it length or a pencil that this one had lost.
+- **Which press does what is only tested.** The proofs say which part of the page can start a duel, place or flick, but not what sets it off. So they don't say that Cancel starts nothing, that moving a slider flicks nothing, or that a pull flicks only when it's let go.
 - The game's var is in site/src/current.stet, and no other file can assign to it. Each of that file's six functions is proved to play fair, and package.stet refuses a call to any other. A task in that file can't make a new game either, but no claim stops it from putting back an earlier copy or the saved duel. So put none there. current.tests catches one that's set off by hiding the tab, losing the focus, resizing or waiting.
 - The proofs about the page assume that vars and tasks behave as Stet's experimental model says.
 - They're about calls that return. None says that a flick comes to rest, that the computer finds its places or gets round to playing, or that nothing panics.
