@@ -6,6 +6,11 @@ class Files(http.server.SimpleHTTPRequestHandler):
     def __init__(self, *request):
         super().__init__(*request, directory=os.environ["SITE"])
 
+    def do_GET(self):
+        time.sleep(self.server.delay if self.path == "/" else 0)
+        with contextlib.suppress(ConnectionError):
+            super().do_GET()
+
     def log_message(self, *_):
         pass
 
@@ -21,6 +26,7 @@ class Browser:
             sys.exit()
 
         self.server = http.server.ThreadingHTTPServer(("127.0.0.1", 0), Files)
+        self.server.delay = 0
         threading.Thread(target=self.server.serve_forever, daemon=True).start()
         self.profile = tempfile.mkdtemp()
         flags = ["--headless", "--no-sandbox", "--remote-debugging-pipe", f"--user-data-dir={self.profile}"]
@@ -93,3 +99,32 @@ class Tab:
         for label in labels:
             self.wait_for(control(label))
             self.run(f"{control(label)}.click()")
+
+    def texts(self, selector):
+        return self.run(f"[...document.querySelectorAll({json.dumps(selector)})].map(it => it.textContent)")
+
+    def start_duel(self, opponent, desk="Maths", opening="Usual places"):
+        self.press("New duel", opponent, desk, opening, "Start")
+
+    def flick(self, name, strength):
+        """Plays a flick with the sliders, and leaves it sliding."""
+        self.press(name)
+        self.wait_for(control("Strength"))
+        self.run(
+            f"{{ const it = {control('Strength')}; it.value = {strength};"
+            " it.dispatchEvent(new Event('input', { bubbles: true })) }"
+        )
+        self.press("Flick")
+
+
+def run_cases(*cases):
+    """Runs each (function, arguments…) in a browser of its own, and reports all that fail."""
+    failures = 0
+    for case, *arguments in cases:
+        try:
+            with Browser() as browser, browser.tab() as tab:
+                case(tab, *arguments)
+        except AssertionError as error:
+            failures += 1
+            print(f"{case.__name__}{tuple(arguments)} failed: {error}")
+    sys.exit(failures > 0)
