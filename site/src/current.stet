@@ -11,6 +11,7 @@ pub var game = saving.opening_game()
 
 pub fn start(setup: Setup) {
   claim is_fair_step(old @game, @game)
+  claim if saving.is_away { identical(@game, old @game) }
   claim @game.setup == setup
     and identical(@game.duel, Duel(setup.layout, setup.first, opening: setup.opening))
   claim any saving.save(saved) returned _ { identical(saved, @game) }
@@ -21,6 +22,7 @@ pub fn start(setup: Setup) {
 
 pub fn place_by_hand(place: Place) -> Bool {
   claim is_fair_step(old @game, @game)
+  claim if saving.is_away { identical(@game, old @game) }
   claim if result { @game.places == old @game.places + [place] }
   claim result == any saving.save(saved) returned _ { identical(saved, @game) }
 
@@ -31,6 +33,7 @@ pub fn place_by_hand(place: Place) -> Bool {
 
 pub fn place_by_computer(place: Place) -> Bool {
   claim is_fair_step(old @game, @game)
+  claim if saving.is_away { identical(@game, old @game) }
   claim if result { @game.places == old @game.places + [place] }
   claim result == any saving.save(saved) returned _ { identical(saved, @game) }
 
@@ -41,6 +44,7 @@ pub fn place_by_computer(place: Place) -> Bool {
 
 pub fn flick_by_hand(flick: Flick) -> Bool {
   claim is_fair_step(old @game, @game)
+  claim if saving.is_away { identical(@game, old @game) }
   claim before Duel.flick(duel, played) { identical(duel, old @game.duel) and played == flick }
   claim result == any saving.save(saved) returned _ { identical(saved, @game) }
 
@@ -51,6 +55,7 @@ pub fn flick_by_hand(flick: Flick) -> Bool {
 
 pub fn flick_by_computer(flick: Flick) -> Bool {
   claim is_fair_step(old @game, @game)
+  claim if saving.is_away { identical(@game, old @game) }
   claim before Duel.flick(duel, played) { identical(duel, old @game.duel) and played == flick }
   claim result == any saving.save(saved) returned _ { identical(saved, @game) }
 
@@ -61,6 +66,7 @@ pub fn flick_by_computer(flick: Flick) -> Bool {
 
 pub fn tick() -> List<Knock> {
   claim is_fair_step(old @game, @game)
+  claim if saving.is_away { identical(@game, old @game) }
   claim before Duel.tick(duel) { identical(duel, old @game.duel) }
   claim Duel.flick never called
 

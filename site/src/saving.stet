@@ -5,6 +5,9 @@ import ./rules/game as games { Game, Setup, Transcript }
 
 const storage_key = "duel"
 
+// This is true from when the page is left until Back finds that it still has the saved duel.
+pub var is_away = false
+
 // The saved duel, or a first visit's if there's none that can be read and keeps the rules.
 pub fn opening_game() -> Game { saved_game() else Game(Setup {}) }
 
@@ -18,6 +21,9 @@ spec fn has_removed_save() -> Bool {
 }
 
 pub fn save(game: Game) {
+  // A page that has been left could save over a later visit's duel.
+  proved require not @is_away
+
   // The browser is given a text that reads back as this game's setup, places and flicks. The saved
   // duel is removed exactly when that's refused.
   claim any Storage.set(_, key, text) returned is_done {
@@ -43,8 +49,9 @@ pub fn save(game: Game) {
 task catch_up {
   loop {
     await Window.wait_for(["pagehide"])
+    @is_away = true
     as_left = Storage.get(:local, storage_key)
     await Window.wait_for(["pageshow"])
-    if Storage.get(:local, storage_key) != as_left { Nav.reload() }
+    if Storage.get(:local, storage_key) != as_left { Nav.reload() } else { @is_away = false }
   }
 }
