@@ -46,7 +46,8 @@ A reload, or opening the page again in the same browser, brings back the duel, a
 - A duel that was saved before the grade set the price comes back just as it was left. Its flicks keep the price that they paid, which was an HB's, and those that are played from then on pay by grade.
 - New duel and Rematch replace the saved duel. A flick that was only lined up is lost, and so are the shavings.
 - If what's saved can't be read, or breaks the rules, as by a forbidden place or a flick before all six are down, the page opens as on a first visit. If the browser won't save, the game still plays, but the older save is removed, so that a reload starts afresh and can't take a flick back.
-- Going Back to the page also finds the duel as it was last saved. There's no sound until something has been pressed.
+- Going Back to the page also finds the duel as it was last saved, whoever's turn it was, and even if that page was already behind when it was left. A page that's behind hides its duel and reloads, and plays and saves nothing while it waits. If there was no save when it was left and there's still none, as when the browser won't save, a page that the browser has kept carries on with its own duel.
+- There's no sound until something has been pressed.
 - **A browser keeps one duel.** Two open tabs each play their own, and a reload of either brings back whichever was saved last, never a mix.
 
 What's saved is the setup, the places and the flicks, which are played over by the rules as the page opens. So a change to the physics, the prices or a desk would alter people's saved duels. It should come with a new key in site/src/saving.stet, which drops them, or with a way to play their flicks as they went. The grades' prices have that: a save notes how many of its flicks paid the *flat price*, an HB's, and one without that note paid it for all of them. Some tests hold saved duels, to notice such a change. A page from before the grades' prices ignores the note, and would play every flick over at the flat price.
@@ -72,6 +73,7 @@ These hold while the page stays open, for all its code, including any that's add
 
 - **A duel changes only by an allowed place, by an allowed flick, by its sliding, or by starting a new one.** So length never comes back. Only the New duel dialog and the result card can start one.
 - **Each new duel, each place and each flick is saved as it's played.** That's proved for a new duel, but only tested for places and flicks. It's also proved that nothing else calls `save`, that a save holds the game's setup, places, flicks and count of flat prices, and that a browser that refuses a save is asked to remove the old one.
+- **A page that's marked as away plays and saves nothing:** no place, flick, slide or new duel. That leaving marks it, and that Back clears the mark only if the page has the latest duel, is only tested.
 - **Each new flick pays by its grade.** Nothing but playing over a save uses the flat price, not even the outlines or the computer's trials.
 - **A flick by hand is refused for the computer's pencils,** and the computer's flick for a person's. The game accepts any other flick that the rules allow, and plays the one that it's given. That a pull or the sliders give it the right one is only tested.
 - **Neither a person nor the computer can place the other's pencils.** A person places only from the Put down button, and at the place that's held. The computer places only at its choice from the places that it has tried.
@@ -98,7 +100,8 @@ It's also proved that pressing the picked pencil again keeps its aim and strengt
 - **The computer's judgment,** that it uses its full strength, that its real flick turns out as its trial did, and that a new duel drops what it was thinking.
 - **The starting desks and the aiming outlines.**
 - **The marker:** that it's at the chosen spot, or the outermost one, and is drawn within 0.05 mm of the blow.
-- **Reloading:** while placing, from a save that's older than placing, from one at the flat price that's then played on, while a flick slides, while the computer thinks, after the end, with a damaged save, with full storage and in two tabs. test/back_button.py tries Back in Chromium.
+- **Reloading:** while placing, from a save that's older than placing, from one at the flat price that's then played on, while a flick slides, while the computer thinks, after the end, with a damaged save, with full storage and in two tabs.
+- **Going Back:** at each point of the computer's turn, from a page that's already behind, and with full storage. test/back_button.py tries Chromium's real Back, with a slow server and a reload that's stopped too.
 - **The edge that's drawn.** On a wide screen and on a phone, a pencil falls within a millimeter of where its dot crosses each of the four edges.
 - **The rest of the page:** the mouse, touch and keyboard, interrupted pulls, and the figures, sentences and drawings that it shows. A finger that slips less than ten pixels flicks nothing.
 - **What's in view.** The price tag stays in the picture, and clear of the dot and the marker. On screens of four shapes, picking a pencil in the notebook shows the desk and the sliders together, and the result is scrolled to. A drag from the bare desk leaves the desk and Flick in view, and moving the pencil in hand leaves the desk and Put down in view. With the result put aside, the whole desk shows. The Rules' prices fit a phone without scrolling sideways.

@@ -34,6 +34,12 @@ main {
   background: none;
 }
 
+main.catching-up {
+  grid-template: none;
+  place-content: center;
+  padding: 0.75rem;
+}
+
 .red { --side: var(--red) }
 .blue { --side: var(--blue) }
 

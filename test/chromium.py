@@ -1,5 +1,6 @@
 """What the scripts share: the built site on the loopback address, and a Chromium to visit it."""
 import contextlib, http.server, json, os, shutil, subprocess, sys, tempfile, threading, time
+from concurrent.futures import ThreadPoolExecutor
 
 
 class Files(http.server.SimpleHTTPRequestHandler):
@@ -117,14 +118,18 @@ class Tab:
         self.press("Flick")
 
 
+def has_passed(case, *arguments):
+    try:
+        with Browser() as browser, browser.tab() as tab:
+            case(tab, *arguments)
+        return True
+    except AssertionError as error:
+        print(f"{case.__name__}{arguments} failed: {error}")
+        return False
+
+
 def run_cases(*cases):
     """Runs each (function, arguments…) in a browser of its own, and reports all that fail."""
-    failures = 0
-    for case, *arguments in cases:
-        try:
-            with Browser() as browser, browser.tab() as tab:
-                case(tab, *arguments)
-        except AssertionError as error:
-            failures += 1
-            print(f"{case.__name__}{tuple(arguments)} failed: {error}")
-    sys.exit(failures > 0)
+    with ThreadPoolExecutor(2) as pool:
+        outcomes = list(pool.map(lambda case: has_passed(*case), cases))
+    sys.exit(not all(outcomes))

@@ -59,6 +59,20 @@ claim before Game.place_by_computer(_, place) {
 }
 
 view Page() {
+  if current.is_behind { <CatchingUp/> } else { <Classroom/> }
+}
+
+// The button is for a reload that has been stopped.
+view CatchingUp() {
+  <main class="light catching-up">
+    <div class="paper stack">
+      <p role="status">"Fetching the duel as it was last saved…"</p>
+      <button on.click={Nav.reload()}>"Try again"</button>
+    </div>
+  </main>
+}
+
+view Classroom() {
   var is_setting_up = false
   var is_reading_rules = false
 

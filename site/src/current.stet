@@ -9,13 +9,20 @@ import ./saving
 
 pub var game = saving.opening_game()
 
+// A page that has been left plays nothing, until Back has found that its game is still the latest.
+pub live is_away = saving.is_away
+pub live is_behind = saving.is_behind
+
 pub fn start(setup: Setup) {
   claim is_fair_step(old @game, @game)
   claim if saving.is_away { identical(@game, old @game) }
-  claim @game.setup == setup
-    and identical(@game.duel, Duel(setup.layout, setup.first, opening: setup.opening))
-  claim any saving.save(saved) returned _ { identical(saved, @game) }
+  claim if not saving.is_away {
+    @game.setup == setup
+      and identical(@game.duel, Duel(setup.layout, setup.first, opening: setup.opening))
+      and any saving.save(saved) returned _ { identical(saved, @game) }
+  }
 
+  if saving.is_away { return }
   @game.start(setup)
   saving.save(@game)
 }
@@ -26,7 +33,7 @@ pub fn place_by_hand(place: Place) -> Bool {
   claim if result { @game.places == old @game.places + [place] }
   claim result == any saving.save(saved) returned _ { identical(saved, @game) }
 
-  is_placed = @game.place_by_hand(place)
+  is_placed = not saving.is_away and @game.place_by_hand(place)
   if is_placed { saving.save(@game) }
   is_placed
 }
@@ -37,7 +44,7 @@ pub fn place_by_computer(place: Place) -> Bool {
   claim if result { @game.places == old @game.places + [place] }
   claim result == any saving.save(saved) returned _ { identical(saved, @game) }
 
-  is_placed = @game.place_by_computer(place)
+  is_placed = not saving.is_away and @game.place_by_computer(place)
   if is_placed { saving.save(@game) }
   is_placed
 }
@@ -48,7 +55,7 @@ pub fn flick_by_hand(flick: Flick) -> Bool {
   claim before Duel.flick(duel, played) { identical(duel, old @game.duel) and played == flick }
   claim result == any saving.save(saved) returned _ { identical(saved, @game) }
 
-  is_played = @game.flick_by_hand(flick)
+  is_played = not saving.is_away and @game.flick_by_hand(flick)
   if is_played { saving.save(@game) }
   is_played
 }
@@ -59,7 +66,7 @@ pub fn flick_by_computer(flick: Flick) -> Bool {
   claim before Duel.flick(duel, played) { identical(duel, old @game.duel) and played == flick }
   claim result == any saving.save(saved) returned _ { identical(saved, @game) }
 
-  is_played = @game.flick_by_computer(flick)
+  is_played = not saving.is_away and @game.flick_by_computer(flick)
   if is_played { saving.save(@game) }
   is_played
 }
@@ -70,5 +77,5 @@ pub fn tick() -> List<Knock> {
   claim before Duel.tick(duel) { identical(duel, old @game.duel) }
   claim Duel.flick never called
 
-  @game.tick()
+  if saving.is_away { [] } else { @game.tick() }
 }

@@ -110,6 +110,7 @@ task choose_place {
   await sleep(900ms)
   @intended_place = found.choice
   await sleep(700ms)
+  await until not current.is_away
   forget_thoughts()
   _ = current.place_by_computer(found.choice)
 }
@@ -136,6 +137,7 @@ task think {
   @trials = []
   @intention = flick
   await sleep(900ms)
+  await until not current.is_away
   forget_thoughts()
   flick_by_computer(flick)
 }

@@ -8,12 +8,19 @@ const storage_key = "duel"
 // This is true from when the page is left until Back finds that it still has the saved duel.
 pub var is_away = false
 
+// This is true once Back has found another duel saved, or this one removed.
+pub var is_behind = false
+
+// What the browser held when this page last read or wrote it.
+var last_known = saved_text()
+
+fn saved_text() -> Text? { Storage.get(:local, storage_key) }
+
 // The saved duel, or a first visit's if there's none that can be read and keeps the rules.
 pub fn opening_game() -> Game { saved_game() else Game(Setup {}) }
 
 fn saved_game() -> Game? {
-  text = try Storage.get(:local, storage_key)
-  Game.replay(try json.try_decode<Transcript>(text))
+  Game.replay(try json.try_decode<Transcript>(try @last_known))
 }
 
 spec fn has_removed_save() -> Bool {
@@ -42,16 +49,21 @@ pub fn save(game: Game) {
 
   // An older save would let a reload take flicks back.
   if not is_saved { _ = Storage.set(:local, storage_key, none) }
+  @last_known = saved_text()
 }
 
-// Back can wake a page that the browser had frozen. If a later visit has played on, that page would
-// take those flicks back.
+// Back can wake a page that the browser had frozen. If another visit has played on, that page would
+// take those flicks back. Its code runs on until the reload arrives, so it stays away.
 task catch_up {
   loop {
     await Window.wait_for(["pagehide"])
     @is_away = true
-    as_left = Storage.get(:local, storage_key)
+    as_left = saved_text()
     await Window.wait_for(["pageshow"])
-    if Storage.get(:local, storage_key) != as_left { Nav.reload() } else { @is_away = false }
+    found = saved_text()
+
+    // If there was no save all along, this page has the only copy of its duel.
+    if found != as_left or (found is not none and found != @last_known) { @is_behind = true }
+    if @is_behind { Nav.reload() } else { @is_away = false }
   }
 }

@@ -327,7 +327,7 @@ test "at the flat price, a saved 2B can have paid for more, and a 2H gets no len
 }
 
 // A page test has no frozen pages, so these only tell the page that it's been left or woken. Its
-// timers go on running, as a browser's do while a slow reload is on its way.
+// timers go on running meanwhile, which is the worst that a browser could do.
 fn leave(tab: BrowserTab) { tab.fire_event(css("main"), "pagehide") }
 fn come_back(tab: BrowserTab) { tab.fire_event(css("main"), "pageshow") }
 
@@ -361,7 +361,7 @@ test "whenever a page is left, it plays and saves nothing, and Back finds the ne
   tab = after_reds_move(doing)
   wait(each_pause())
   if timing == :while_away { leave(tab) }
-  later = two_friends()
+  later = open_tab("/")
   start_duel(later, "A friend", desk: "Art")
   (newer, saved) = (scene(later), later.stored(:local, "duel"))
   if timing == :before_leaving { leave(tab) }
