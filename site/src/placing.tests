@@ -149,6 +149,32 @@ test "a double click puts down one pencil" {
   expect news(tab)[0] == "Blue to place 2B"
 }
 
+type Press = by_finger | by_mouse | by_enter | by_space
+
+fn press_put_down(tab: BrowserTab, press: Press) {
+  match press {
+    :by_finger => tab.tap("Put down")
+    :by_mouse => tab.click("Put down")
+    :by_enter => tab.press_in("Put down", "enter")
+    :by_space => tab.press_in("Put down", "space")
+  }
+}
+
+test "three quick presses put down one pencil, and one that comes after half a second the next" {
+  set_time_limit(120s)
+  press = each(Press.all)
+  tab = two_friends_placing()
+  for pause in [150ms, 250ms, 200ms] {
+    press_put_down(tab, press)
+    expect news(tab)[0] == "Blue to place 2B"
+    wait(pause)
+    expect lengths(tab) == "150 mm, waiting, waiting, waiting, waiting, waiting"
+  }
+
+  press_put_down(tab, press)
+  expect news(tab)[0] == "Red to place HB"
+}
+
 test "on any screen, a slider leaves the desk, what's in the way and Put down in view" {
   set_time_limit(120s)
   (width, height) = each((320, 500), (375, 667), (960, 1000), (667, 320))
