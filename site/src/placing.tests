@@ -175,6 +175,27 @@ test "three quick presses put down one pencil, and one that comes after half a s
   expect news(tab)[0] == "Red to place HB"
 }
 
+// The pauses are in steps of 70 ms, so that no press comes at exactly half a second.
+type Steps = Int where 0 <= it <= 9
+
+test "a press places a pencil exactly when it's half a second since one was placed" (
+  presses: [(Steps, Press); 6],
+) {
+  set_time_limit(120s)
+  tab = two_friends_placing()
+  var down_count = 0, since_placed = 1h
+  for (steps, press) in presses {
+    wait(70ms * steps)
+    since_placed += 70ms * steps
+    expect tab.count(css(".waiting")) == 6 - down_count
+    press_put_down(tab, press)
+    if since_placed > 500ms { (down_count, since_placed) = (down_count + 1, 0s) }
+  }
+
+  wait(1s)
+  expect tab.count(css(".waiting")) == 6 - down_count
+}
+
 test "on any screen, a slider leaves the desk, what's in the way and Put down in view" {
   set_time_limit(120s)
   (width, height) = each((320, 500), (375, 667), (960, 1000), (667, 320))
