@@ -15,7 +15,7 @@ Press one of your pencils, pull back and let go. The nearer its end you press, t
 
 You can also pick a pencil in the notebook and set three sliders, which works from the keyboard. Pressing the picked pencil again keeps its aim and strength, and on the desk it moves the spot. **New duel** chooses the opponent, the desk, and **Usual places** or **Place your own**.
 
-To place a pencil, drag it, tap the desk where its dot should go, turn it by its round handle, or set three sliders. Then press **Put down**. Nothing else places it, not even Enter on a slider, and a mouse's double click counts as one press. A tap on a pencil that's down does nothing, and nor does a drag from the bare desk.
+To place a pencil, drag it, tap the desk where its dot should go, turn it by its round handle, or set three sliders. Then press **Put down**. Nothing else places it, not even Enter on a slider. For half a second after it has placed a pencil, Put down does nothing, by finger, mouse or keyboard. A press in that time isn't kept, and doesn't lengthen the wait. A mouse's double click counts as one press, however slow. A tap on a pencil that's down does nothing, and nor does a drag from the bare desk.
 
 At the end, **See the desk** puts the result aside, and **Show the result** in the notebook brings it back.
 
@@ -95,7 +95,7 @@ It's also proved that pressing the picked pencil again keeps its aim and strengt
 
 - **The physics:** sliding, spinning and bouncing, that a stub is smaller and is shoved further, and that pencils of the same length go alike whatever their grade. Generated flicks, from the opening, from heaps of pencils and of a pencil that's wedged at both ends, have to end within four seconds, with nothing as much as 0.1 mm inside anything else after any tick. The code gives a jam 5,000 passes to come apart and then carries on, so that isn't a guarantee.
 - **Overlaps.** Crossing, lying on top and just touching are tried by hand, and generated places are compared with a second way of measuring. A billionth of a millimeter counts as touching, to allow for rounding.
-- **Placing on the page:** the order of the grades, the sliders, drags, taps and the handle, which stays in the picture, and what's named as in the way.
+- **Placing on the page:** the order of the grades, the sliders, drags, taps and the handle, which stays in the picture, what's named as in the way, and the half second after Put down, with presses drawn at random. test/double_click.py tries a slow double click.
 - **The computer's places:** that they vary, take under three seconds, and are further from an edge at a higher level.
 - **The computer's judgment,** that it uses its full strength, that its real flick turns out as its trial did, and that a new duel drops what it was thinking.
 - **The starting desks and the aiming outlines.**

@@ -7,6 +7,7 @@ import ./current
 import ./new_duel { NewDuel }
 import ./news { News }
 import ./notebook { Notebook }
+import ./placing
 import ./play
 import ./rule_book { RuleBook }
 import ./rules/computer { Search }
@@ -39,8 +40,9 @@ claim never uses Duel.flick_at_flat_price except [Game.replay]
 // A person flicks only by letting go of a pull, or from the sliders' form.
 claim never uses Game.flick_by_hand except [aiming.let_go, Controls]
 
-// A person's pencil is placed only by the Put down button.
+// A person's pencil is placed only by the Put down button, and by the action that then pauses.
 claim never uses Game.place_by_hand except [PutDown]
+claim never uses Game.place_by_hand except [placing.put_down]
 
 // The computer thinks only about the duel that's being played.
 claim never uses Game.new_search except [play.new_search]

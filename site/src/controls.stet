@@ -85,7 +85,7 @@ view PlaceSliders(place: Place) {
 }
 
 // It's never `disabled`, which would lose it the focus when the next pencil starts out blocked.
-// The second half of a mouse's double click would put down the other side's pencil, for good.
+// A mouse's double click is one press, even if it's slower than the pause after a place.
 pub view PutDown() {
   <button
     class="primary"

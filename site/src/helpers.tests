@@ -1,5 +1,5 @@
 // What the page tests share.
-import test_tabs { BrowserTab, becomes_true, css, open_tab }
+import test_tabs { BrowserTab, becomes_true, css, open_tab, wait }
 
 pub fn placement_of(tab: BrowserTab, name: Str) -> Text {
   tab.attribute(css("[data-piece='{name}'] > g"), "transform") else panic("it isn't drawn")
@@ -87,11 +87,17 @@ pub fn hold_at(tab: BrowserTab, forward: Int, across: Int, turn: Int) {
   tab.type("Turn", "{turn}")
 }
 
+// The button does nothing for half a second after it has placed a pencil.
+pub fn put(tab: BrowserTab) {
+  tab.click("Put down")
+  wait(600ms)
+}
+
 pub fn put_at(tab: BrowserTab, forward: Int, across: Int, turn: Int) {
   hold_at(tab, forward, across, turn)
-  tab.click("Put down")
+  put(tab)
 }
 
 pub fn put_usually(tab: BrowserTab, count: Int) {
-  for _ in 0..count { tab.click("Put down") }
+  for _ in 0..count { put(tab) }
 }

@@ -47,11 +47,20 @@ pub fn slide_to(forward: Int, across: Int, turn: Int) {
   show_desk_and_button()
 }
 
-pub fn put_down() {
+// The rest of a double tap would put down the other side's pencil, for good.
+pub action put_down() {
+  skip if running
+
+  if place_held() { await sleep(500ms) }
+}
+
+fn place_held() -> Bool {
   claim before Game.place_by_hand(_, given) { old @place == given }
 
-  chosen = @movable else return
-  if play.place_by_hand(chosen) { reset() }
+  chosen = @movable else return false
+  is_placed = play.place_by_hand(chosen)
+  if is_placed { reset() }
+  is_placed
 }
 
 // The handle is just beyond the tip, and comes in along the pencil to stay in the picture.

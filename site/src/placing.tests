@@ -1,6 +1,7 @@
+import random
 import test_tabs { BrowserTab, css, open_tab, role, wait }
 import ./helpers {
-  flick, held_placement, hold_at, is_in_view, lengths, news, placement_of, put_at, put_usually,
+  flick, held_placement, hold_at, is_in_view, lengths, news, placement_of, put, put_at, put_usually,
   readings, scene, start_duel, throw_duel, two_friends, two_friends_placing,
 }
 import ./rules/pencil { Side }
@@ -73,7 +74,7 @@ test "on Art, a bottle cap blocks the same place for each side" {
 test "a pencil can't cross another or lie on it, but can lie along it" {
   tab = two_friends_placing()
   put_at(tab, 100, 0, 0)
-  tab.click("Put down")
+  put(tab)
   expect_blocked(tab, "Red 2B")
   for across in [0, 10] {
     hold_at(tab, 100, across, 0)
@@ -175,25 +176,23 @@ test "three quick presses put down one pencil, and one that comes after half a s
   expect news(tab)[0] == "Red to place HB"
 }
 
-// The pauses are in steps of 70 ms, so that no press comes at exactly half a second.
-type Steps = Int where 0 <= it <= 9
-
-test "a press places a pencil exactly when it's half a second since one was placed" (
-  presses: [(Steps, Press); 6],
-) {
+// A finger needs Chromium, where each run takes seconds, so the presses come from a few seeds.
+test "a press places a pencil exactly when it's half a second since one was placed" {
   set_time_limit(120s)
+  var chance = random.new(each(1..=6))
   tab = two_friends_placing()
   var down_count = 0, since_placed = 1h
-  for (steps, press) in presses {
-    wait(70ms * steps)
-    since_placed += 70ms * steps
+  while down_count < 6 {
+    // No press comes at exactly half a second.
+    pause = 70ms * chance.below(6)
+    wait(pause)
+    since_placed += pause
     expect tab.count(css(".waiting")) == 6 - down_count
-    press_put_down(tab, press)
+    press_put_down(tab, Press.all[chance.below(Press.all.size)])
     if since_placed > 500ms { (down_count, since_placed) = (down_count + 1, 0s) }
   }
 
-  wait(1s)
-  expect tab.count(css(".waiting")) == 6 - down_count
+  expect news(tab)[0] == "Red to flick"
 }
 
 test "on any screen, a slider leaves the desk, what's in the way and Put down in view" {

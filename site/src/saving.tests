@@ -1,7 +1,7 @@
 import test_tabs { BrowserTab, becomes_true, css, open_tab, wait }
 import ./helpers {
-  flick, launch, lengths, news, placement_of, put_at, put_usually, scene, start_duel, throw_duel,
-  two_friends, two_friends_placing, wait_for_rest,
+  flick, hold_at, launch, lengths, news, placement_of, put, put_at, put_usually, scene, start_duel,
+  throw_duel, two_friends, two_friends_placing, wait_for_rest,
 }
 
 with test_tabs
@@ -202,7 +202,8 @@ test "a reload brings back each pencil that's been put down, and whose turn it i
 test "after a reload while it's choosing a place, the computer puts down one pencil" {
   tab = two_friends()
   start_duel(tab, "Prefect", desk: "Wet lunch", opening: "Place your own")
-  put_at(tab, 60, 50, 45)
+  hold_at(tab, 60, 50, 45)
+  tab.click("Put down")
   wait(each(100ms, 1200ms))
   expect news(tab)[0] == "Blue is thinking"
   tab.reload()
@@ -220,7 +221,7 @@ test "after a reload while it's choosing a place, the computer puts down one pen
 fn placed_and_flicked() -> BrowserTab {
   tab = two_friends_placing()
   put_at(tab, 100, 0, 0)
-  tab.click("Put down")
+  put(tab)
   put_at(tab, 100, 11, 0)
   put_usually(tab, 3)
   flick(tab, "Red 2H", 40)
