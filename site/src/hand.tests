@@ -79,3 +79,13 @@ test "after the computer has placed, Tab leads back to the controls" {
   tab.press("tab")
   expect tab.is_focused("Forward")
 }
+
+test "the notebook says how to move the pencil only on a person's turn" {
+  tab = unplaced("prefect", "red")
+  (notebook, hint) = (css(".notebook"), "Drag the pencil or tap the desk")
+  expect tab.has_text(notebook, hint)
+  tab.click("Put down")
+  expect tab.is_visible("The computer is placing its pencil.") and not tab.has_text(notebook, hint)
+  wait(3s)
+  expect news(tab)[0] == "Red to place HB" and tab.has_text(notebook, hint)
+}
