@@ -24,7 +24,11 @@ form {
   min-height: 11.3rem;
 }
 
-#place + .aside { margin-top: 0.5rem }
+/* It's empty in the computer's turn. */
+#place + .aside {
+  min-height: 3lh;
+  margin-top: 0.5rem;
+}
 
 #place h2 span {
   color: var(--side);

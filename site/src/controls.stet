@@ -52,8 +52,10 @@ view Placing(pencil: Pencil) {
     }
   </div>
   <p class="aside">
-    "Drag the pencil or tap the desk, and turn it by its handle. "
-    "Its dot stays in the dashed zone, and it can’t overlap anything. Put down is final."
+    if placing.movable is not none {
+      "Drag the pencil or tap the desk, and turn it by its handle. "
+      "Its dot stays in the dashed zone, and it can’t overlap anything. Put down is final."
+    }
   </p>
 }
 
