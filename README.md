@@ -118,4 +118,4 @@ The tests run the sounds, but nobody has listened to them. Their waiting for a f
 | art/ | The drawings of the desk, the pencils and the clutter. |
 | The rest | The views, from app.stet down, with their styles beside them. The claims about the whole page are in app.stet. |
 
-The dialogs and tooltips are Stet's widgets, the Rules' prices are in extra/data_table, and the page uses Stet's icons and look. It leaves out widgets/shortcuts, since its one shortcut is Escape, and its other keys are those of the browser's own buttons and sliders. It leaves out extra/gestures, which pans and zooms a whole picture, while a press here has to choose between a pencil, its handle and the desk. The duel isn't in a `storage.slot`, which would follow other tabs, and leave an older save behind when one fails.
+The dialogs and tooltips are Stet's widgets, and the page uses Stet's icons and look. It leaves out extra/data_table, whose table needs an opt-out even with cells of our own. package.stet forbids opt-outs, and the Rules' five rows of prices need no sorting or paging, so they're a plain table. It leaves out widgets/shortcuts, since its one shortcut is Escape, and its other keys are those of the browser's own buttons and sliders. It leaves out extra/gestures, which pans and zooms a whole picture, while a press here has to choose between a pencil, its handle and the desk. The duel isn't in a `storage.slot`, which would follow other tabs, and leave an older save behind when one fails.

@@ -17,13 +17,15 @@ svg {
   background: #fff3b5;
 }
 
-/* On a phone, a data table would otherwise reach out past its box. */
-.prices :global(*) {
-  margin: 0;
-  background: none;
+table {
+  width: 100%;
+  table-layout: fixed;
+  border-collapse: collapse;
 }
 
-.prices :global(:is(th, td)) {
+thead { border-bottom: 1px solid var(--faint-ink) }
+
+th, td {
   height: auto;
   padding: 0.15rem 0;
   border: 0;
@@ -33,7 +35,7 @@ svg {
   text-align: center;
 }
 
-.prices :global(:is(th, td):first-child) {
+:is(th, td):first-child {
   color: var(--faint-ink);
   font-weight: normal;
 }

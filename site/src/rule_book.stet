@@ -1,6 +1,4 @@
 // The rules, as a player reads them. The figures come from the code that keeps them.
-import fields
-import extra/data_table
 import widgets/dialog { Dialog }
 import ./art/pencil_art { PencilArt }
 import ./rules/body { Motion }
@@ -15,24 +13,25 @@ import ./words
 const sample_strengths: List<Strength> = [free_strength, 40, 60, 80, full_strength]
 const sample = Pencil { side: :red, grade: :medium, motion: Motion { center: Vector {} } }
 
-data PriceRow { strength: Strength, soft: Text, medium: Text, hard: Text }
-PriceRow is fields.Fields
-
-fn price_row(strength: Strength) -> PriceRow {
-  PriceRow {
-    strength,
-    soft: words.price(:soft, strength),
-    medium: words.price(:medium, strength),
-    hard: words.price(:hard, strength),
-  }
-}
-
 view Prices() {
-  live columns = [data_table.column("strength", "Strength", sortable: false)]
-    + Grade.all.map(grade => data_table.column(grade.name, grade.stamp, sortable: false))
-  live prices = data_table.table(sample_strengths.map(price_row), row => "{row.strength}", @columns)
-
-  <div class="prices"><data_table.Table table={@prices} label="Prices" cards={false}/></div>
+  <div class="prices">
+    <table aria-label="Prices">
+      <thead>
+        <tr>
+          <th scope="col">"Strength"</th>
+          for grade in Grade.all { <th scope="col">{grade.stamp}</th> }
+        </tr>
+      </thead>
+      <tbody>
+        for strength in sample_strengths {
+          <tr>
+            <td>"{strength}"</td>
+            for grade in Grade.all { <td>{words.price(grade, strength)}</td> }
+          </tr>
+        }
+      </tbody>
+    </table>
+  </div>
 }
 
 pub view RuleBook(on.close) {
