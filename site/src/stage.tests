@@ -1,6 +1,6 @@
 // These measure the picture on the screen, so they also cover the camera and the style sheets.
-import test_tabs { BrowserTab, css, wait }
-import ./helpers { is_in_view, start_duel, two_friends, wait_for_rest }
+import test_tabs { BoundingBox, BrowserTab, css, wait }
+import ./helpers { flick, is_in_view, news, start_duel, two_friends, wait_for_rest }
 import ./rules/vector { Vector }
 
 with test_tabs
@@ -90,4 +90,45 @@ test "on any screen, the desk and the sliders are in view together, and then the
   expect is_in_view(tab, ".photo > *", height)
   tab.press("enter")
   expect is_in_view(tab, ".desk-top", height) and tab.is_visible("Blue to flick")
+}
+
+fn are_apart(a: BoundingBox, b: BoundingBox) -> Bool {
+  a.x + a.width <= b.x or b.x + b.width <= a.x or a.y + a.height <= b.y or b.y + b.height <= a.y
+}
+
+fn expect_clear_news(tab: BrowserTab, lines: [Text], width: Int, height: Int) {
+  expect news(tab) == lines and is_in_view(tab, ".news > *", height)
+  for line in tab.bounding_boxes(css(".news > *")) {
+    expect 0.0 <= line.x and line.x + line.width <= F64(width)
+    expect tab.bounding_boxes(css(".masthead > *, .desk-top, .notebook"))
+      .all(other => are_apart(line, other))
+  }
+
+  expect not tab.overflows_horizontally(css("html"))
+}
+
+test "in a small, wide window, the whole desk shows, the news is clear, and the controls work" {
+  set_time_limit(120s)
+  (width, height) = each((412, 380), (393, 360), (360, 330), (426, 240), (568, 320), (320, 240))
+  tab = two_friends()
+  tab.resize(width, height)
+  tab.set_frame_rate(10)
+  expect tab.bounding_box(css(".desk-top")).width >= 200.0 and is_in_view(tab, ".desk-top", height)
+  expect_clear_news(
+    tab,
+    ["Red to flick", "Knock the other side’s pencils off the desk."],
+    width,
+    height,
+  )
+  flick(tab, "Red HB", 40)
+  expect news(tab)[1] == "Red HB paid 4 mm." and is_in_view(tab, ".desk-top", height)
+  start_duel(tab, "A friend", opening: "Place your own")
+  expect_clear_news(
+    tab,
+    ["Red to place 2B", "Move it in your zone, and press Put down."],
+    width,
+    height,
+  )
+  tab.click("Put down")
+  expect news(tab)[0] == "Blue to place 2B"
 }
