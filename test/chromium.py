@@ -107,14 +107,17 @@ class Tab:
     def start_duel(self, opponent, desk="Maths", opening="Usual places"):
         self.press("New duel", opponent, desk, opening, "Start")
 
+    def slide(self, label, amount):
+        self.wait_for(control(label))
+        self.run(
+            f"{{ const it = {control(label)}; it.value = {amount};"
+            " it.dispatchEvent(new Event('input', { bubbles: true })) }"
+        )
+
     def flick(self, name, strength):
         """Plays a flick with the sliders, and leaves it sliding."""
         self.press(name)
-        self.wait_for(control("Strength"))
-        self.run(
-            f"{{ const it = {control('Strength')}; it.value = {strength};"
-            " it.dispatchEvent(new Event('input', { bubbles: true })) }"
-        )
+        self.slide("Strength", strength)
         self.press("Flick")
 
 
@@ -124,7 +127,7 @@ def has_passed(case, *arguments):
             case(tab, *arguments)
         return True
     except AssertionError as error:
-        print(f"{case.__name__}{arguments} failed: {error}")
+        print(case.__name__, *[getattr(it, "__name__", it) for it in arguments], "failed:", error)
         return False
 
 

@@ -1,0 +1,42 @@
+// Runs in the page, for windows.py. It lists what's wrong with the layout, at the window's present size.
+async function layoutFaults() {
+  await new Promise(done => requestAnimationFrame(() => requestAnimationFrame(done)))
+  const faults = [], page = document.documentElement
+  const all = selector => [...document.querySelectorAll(selector)]
+  const box = element => element.getBoundingClientRect()
+  const name = element => element.ariaLabel ?? (element.textContent.slice(0, 30) || element.className.baseVal)
+  const expect = (isTrue, fault) => isTrue || faults.push(fault)
+  const overlap = (a, b) => a.left < b.right && b.left < a.right && a.top < b.bottom && b.top < a.bottom
+
+  // A person can scroll up and down, but not sideways, and not where the overflow is hidden.
+  function isReachable(element) {
+    element.scrollIntoView({ block: "center" })
+    const { left, right, top, bottom } = box(element), middle = (left + right) / 2
+    const points = [[middle, top + 2], [middle, bottom - 2], [left + 2, (top + bottom) / 2], [right - 2, (top + bottom) / 2]]
+    return points.every(([x, y]) => element.contains(document.elementFromPoint(x, y)))
+      && all("body *").every(other => !other.scrollTop || getComputedStyle(other).overflowY == "auto")
+  }
+
+  for (const part of all("html, dialog, .notebook, .masthead")) {
+    expect(part.scrollWidth <= part.clientWidth, `${part.className || "the page"} overflows sideways`)
+  }
+
+  const [dialog] = all("dialog")
+  for (const control of all(dialog ? "dialog :is(button, input)" : "button, input")) {
+    expect(isReachable(control), `${name(control)} is out of reach`)
+  }
+  if (dialog) return faults
+
+  const desk = box(all(".desk-top")[0])
+  expect(Math.max(desk.width, desk.height) >= 200, "the desk is under 200 pixels")
+  expect(desk.left >= 0 && desk.right <= page.clientWidth && desk.height <= page.clientHeight, "the desk doesn't fit")
+  expect(desk.bottom + scrollY <= page.scrollHeight, "the desk is cut off")
+  for (const line of all(".news > *")) {
+    expect(isReachable(line) && line.scrollWidth <= line.clientWidth, `"${name(line)}" is cut off`)
+    for (const other of all(".news > *, .masthead > *, .stage > svg, .notebook")) {
+      expect(other == line || !overlap(box(line), box(other)), `"${name(line)}" runs over ${name(other)}`)
+    }
+  }
+
+  return faults
+}

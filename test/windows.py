@@ -1,0 +1,61 @@
+#!/usr/bin/env python3
+"""Every window from 320 by 240 up can show each part of a duel, by touch or with a mouse's scroll bars.
+
+A page test would take seconds for each size, so this drives Chromium itself.
+"""
+import pathlib, random
+from chromium import run_cases
+
+# The smallest sizes, those on each side of a change of layout, and some at random.
+widths = [320, 412, 567, 568, 640, 768, 769, 1280]
+heights = [240, 320, 380, 480, 481, 800]
+chance = random.Random(1)
+sizes = [(width, height) for width in widths for height in heights]
+sizes += [(chance.randint(320, 900), chance.randint(240, 700)) for _ in range(24)]
+
+
+def placing(tab):
+    tab.start_duel("A friend", desk="Wet lunch", opening="Place your own")
+    tab.press("Put down")
+    for label, amount in [("Forward", 220), ("Across", 0), ("Turn", 0)]:
+        tab.slide(label, amount)
+    tab.wait_for_text("Blocked by the pencil case")
+
+
+def aiming(tab):
+    tab.start_duel("A friend")
+    tab.press("Red HB")
+    tab.slide("Aim", -170)
+
+
+# This is longer than a real flick's news is ever likely to be.
+def long_news(tab):
+    tab.start_duel("A friend")
+    news = "Blue 2B paid 50 mm. Red 2B and Red HB and Red 2H and Blue 2B and Blue HB fell off!"
+    tab.run(f"document.querySelector('.news p').textContent = '{news}'")
+
+
+def new_duel(tab):
+    tab.press("New duel")
+
+
+def rules(tab):
+    tab.press("Rules")
+
+
+def in_every_window(tab, prepare, is_touch):
+    tab.call("Emulation.setTouchEmulationEnabled", enabled=is_touch)
+    tab.call("Emulation.setEmulatedMedia", features=[{"name": "prefers-reduced-motion", "value": "reduce"}])
+    tab.visit()
+    tab.run(pathlib.Path(__file__).with_suffix(".js").read_text())
+    prepare(tab)
+    wrong = []
+    for width, height in sizes:
+        tab.call("Emulation.setDeviceMetricsOverride", width=width, height=height, deviceScaleFactor=1, mobile=is_touch)
+        if (faults := tab.run("layoutFaults()")) != []:
+            wrong.append(f"{width} by {height}: {faults}")
+    assert not wrong, f"it's wrong at {len(wrong)} of {len(sizes)} sizes, such as " + "\n".join(wrong[:5])
+
+
+parts = [placing, aiming, long_news, new_duel, rules]
+run_cases(*[(in_every_window, part, is_touch) for part in parts for is_touch in [True, False]])
