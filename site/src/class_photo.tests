@@ -1,4 +1,5 @@
-import test_tabs { BrowserTab, becomes_true, css, open_tab, role, wait }
+import json
+import test_tabs { BrowserTab, becomes_true, css, open_blank_tab, open_tab, role, wait }
 import ./helpers { flick, is_in_view, lengths, news, scene, start_duel, throw_duel, two_friends }
 
 with test_tabs
@@ -154,4 +155,52 @@ test "the keyboard can put the result aside and bring it back, and the next duel
   start_duel(tab, "A friend")
   throw_duel(tab)
   expect result_of(tab)[0] == "Blue wins!"
+}
+
+// Red 2H and Blue 2B at strength 40, and then the HBs in turn at strength 1.
+fn all_but_the_last_flick() -> Text {
+  var flicks: List<(Int, Int, Int)> = [(2, 340, 40), (3, 200, 40)]
+  for turn in 0..21 {
+    flicks.push(if turn % 2 == 0 { (1, 0, 1) } else { (4, 180, 1) })
+  }
+
+  written = flicks.map(
+    ((pencil, heading, strength)) => json.fill(
+      `{"pencil":?,"spot":0,"heading":?,"strength":?}`,
+      pencil,
+      heading,
+      strength,
+    )
+  )
+  setup = `{"layout":"maths","computer":null,"first":"red"}`
+  "\{\"setup\":{setup},\"flicks\":[{written.join(",")}],\"flat_count\":0}"
+}
+
+fn scroll_until_in_view(tab: BrowserTab, selector: Str, height: Int) {
+  for _ in 0..20 {
+    if is_in_view(tab, selector, height) { return }
+    tab.scroll_by(css(".photo"), 0.0, 30.0)
+  }
+
+  expect is_in_view(tab, selector, height)
+}
+
+test "on a small phone, the verdict shows, and the lineup and both buttons can be scrolled to" {
+  set_time_limit(120s)
+  (width, height) =
+    each((844, 390), (667, 375), (667, 320), (568, 320), (412, 380), (320, 460), (320, 240))
+  tab = open_blank_tab()
+  tab.add_touch_screen()
+  tab.resize(width, height)
+  tab.store(:local, "duel", all_but_the_last_flick())
+  tab.visit("/")
+  tab.set_frame_rate(10)
+  flick(tab, "Blue HB", 1)
+  expect result_of(tab)[0] == "Red wins!" and is_in_view(tab, "#verdict", height)
+  expect tab.bounding_box(css(".photo .wall")).height >= 160.0
+  expect tab.texts(css(".photo .name"))[4..] == ["Red 2H", "Blue 2B"]
+  expect tab.texts(css(".photo .height"))[4..] == ["147 mm", "145 mm"]
+  for part in [".photo .wall", ".photo button"] { scroll_until_in_view(tab, part, height) }
+  tab.tap("Rematch, with Blue first")
+  expect news(tab)[0] == "Blue to flick" and is_in_view(tab, ".news strong, .desk-top", height)
 }
