@@ -1,6 +1,7 @@
 // Runs in the page, for windows.py. It lists what's wrong with the layout, at the window's present size.
 async function layoutFaults() {
-  await new Promise(done => requestAnimationFrame(() => requestAnimationFrame(done)))
+  const drawn = () => new Promise(done => requestAnimationFrame(() => requestAnimationFrame(done)))
+  await drawn()
   const faults = [], page = document.documentElement
   const all = selector => [...document.querySelectorAll(selector)]
   const box = element => element.getBoundingClientRect()
@@ -17,15 +18,28 @@ async function layoutFaults() {
       && all("body *").every(other => !other.scrollTop || getComputedStyle(other).overflowY == "auto")
   }
 
-  for (const part of all("html, dialog, .notebook, .masthead")) {
+  // The result is put aside and brought back, so that it appears in a window of this size.
+  if (all(".photo").length) {
+    all(".photo button")[0].click()
+    faults.push(...await layoutFaults())
+    all(".controls button")[0].click()
+    await drawn()
+    const verdict = box(all("#verdict")[0])
+    expect(verdict.top >= 0 && verdict.bottom <= page.clientHeight, "the verdict isn't in view")
+    expect(box(all(".wall")[0]).height >= 160, "the lineup is under 160 pixels")
+    for (const part of all(".photo > :is(h2, p, svg)")) expect(isReachable(part), `${name(part)} is out of reach`)
+  }
+
+  for (const part of all("html, dialog, .notebook, .masthead, .photo")) {
     expect(part.scrollWidth <= part.clientWidth, `${part.className || "the page"} overflows sideways`)
   }
 
-  const [dialog] = all("dialog")
-  for (const control of all(dialog ? "dialog :is(button, input)" : "button, input")) {
+  // A dialog or the result may cover the rest.
+  const [cover] = all("dialog, .photo")
+  for (const control of (cover ?? page).querySelectorAll("button, input")) {
     expect(isReachable(control), `${name(control)} is out of reach`)
   }
-  if (dialog) return faults
+  if (cover) return faults
 
   const desk = box(all(".desk-top")[0])
   expect(Math.max(desk.width, desk.height) >= 200, "the desk is under 200 pixels")

@@ -3,7 +3,7 @@
 
 A page test would take seconds for each size, so this drives Chromium itself.
 """
-import pathlib, random
+import json, pathlib, random
 from chromium import run_cases
 
 # The smallest sizes, those on each side of a change of layout, and some at random.
@@ -35,6 +35,15 @@ def long_news(tab):
     tab.run(f"document.querySelector('.news p').textContent = '{news}'")
 
 
+# Two pencils fall, and length settles it, which makes for the wordiest result.
+def result(tab):
+    moves = [(0, 180, 80), (3, 0, 80), (2, 340, 40), (4, 180, 1)] + [(1, 0, 1), (4, 180, 1)] * 10
+    flicks = [dict(pencil=pencil, spot=0, heading=heading, strength=strength) for pencil, heading, strength in moves]
+    duel = dict(setup=dict(layout="maths", computer=None, first="red"), flicks=flicks)
+    tab.run(f"localStorage.duel = '{json.dumps(duel)}'; location.reload()")
+    tab.wait_for_text("Absent: Red 2B, Blue 2B.")
+
+
 def new_duel(tab):
     tab.press("New duel")
 
@@ -47,8 +56,8 @@ def in_every_window(tab, prepare, is_touch):
     tab.call("Emulation.setTouchEmulationEnabled", enabled=is_touch)
     tab.call("Emulation.setEmulatedMedia", features=[{"name": "prefers-reduced-motion", "value": "reduce"}])
     tab.visit()
-    tab.run(pathlib.Path(__file__).with_suffix(".js").read_text())
     prepare(tab)
+    tab.run(pathlib.Path(__file__).with_suffix(".js").read_text())
     wrong = []
     for width, height in sizes:
         tab.call("Emulation.setDeviceMetricsOverride", width=width, height=height, deviceScaleFactor=1, mobile=is_touch)
@@ -57,5 +66,5 @@ def in_every_window(tab, prepare, is_touch):
     assert not wrong, f"it's wrong at {len(wrong)} of {len(sizes)} sizes, such as " + "\n".join(wrong[:5])
 
 
-parts = [placing, aiming, long_news, new_duel, rules]
+parts = [placing, aiming, long_news, result, new_duel, rules]
 run_cases(*[(in_every_window, part, is_touch) for part in parts for is_touch in [True, False]])
