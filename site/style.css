@@ -20,15 +20,19 @@ body {
     #2d5553;
 }
 
+/* The desk is 200 pixels long in a picture of 240 by 170, or 234 tall if it's upright. The page
+   scrolls before it would give it less. */
 main {
+  --edge: 0.75rem;
+  --news-height: 3.5rem;
   display: grid;
   grid-template:
     "news  masthead" auto
-    "stage notebook" minmax(0, 1fr)
-    / minmax(0, 1fr) 21rem;
-  gap: 0 0.75rem;
-  height: 100dvh;
-  padding: 0.75rem 1.25rem 0.75rem 0.5rem;
+    "stage notebook" minmax(170px, 1fr)
+    / minmax(240px, 1fr) minmax(0, 21rem);
+  gap: 0 var(--edge);
+  min-height: 100dvh;
+  padding: var(--edge) calc(var(--edge) + 0.5rem) var(--edge) 0.5rem;
   overflow: clip;
   color: var(--ink);
   background: none;
@@ -46,8 +50,11 @@ main.catching-up {
 .masthead {
   grid-area: masthead;
   display: flex;
+  flex-wrap: wrap;
   align-items: center;
+  align-content: center;
   gap: 0.25rem;
+  container-type: inline-size;
 }
 
 .masthead button {
@@ -62,7 +69,7 @@ main.catching-up {
 h1 {
   margin: 0 auto 0 0;
   color: var(--chalk);
-  font-size: 1.6rem;
+  font-size: clamp(1rem, (100cqw - 12.5rem) / 5.3, 1.6rem);
   line-height: 1;
   white-space: nowrap;
 }
@@ -115,16 +122,41 @@ dialog h2 { font-size: 1.7rem }
   stroke-dasharray: 2 1.5;
 }
 
-@media (orientation: portrait) {
-  /* The desk leaves room for the sliders below it. */
+@media (width < 40rem), (height < 17rem) {
+  main { --edge: 0.25rem }
+}
+
+/* Here the news goes below the headline. */
+@media (35.5rem <= width < 40rem) and (orientation: landscape) {
+  main { --news-height: 3.875rem }
+  .news { text-align: center }
+}
+
+/* With no room beside the desk, the notebook goes below it. The desk leaves room for the sliders,
+   if it can. */
+@media (orientation: portrait), (width < 35.5rem) {
   main {
-    grid-template: "masthead" "news" "stage" min(145vw, 100svh - 12.5rem) "notebook" / minmax(0, 1fr);
-    height: auto;
-    min-height: 100dvh;
+    --stage-height: clamp(170px, 100svh - 12.5rem, 71vw);
+    grid-template: "masthead" "news" "stage" var(--stage-height) "notebook" / minmax(0, 1fr);
     padding: 0.5rem 0;
   }
 
   .masthead { padding: 0 0.75rem }
+}
+
+@media (orientation: portrait) {
+  main { --stage-height: clamp(234px, 100svh - 12.5rem, 145vw) }
+}
+
+/* This keeps the whole desk on the first screen. */
+@media (width < 35.5rem) and (height < 22rem) {
+  main {
+    --news-height: 2.75rem;
+    padding-top: 0.125rem;
+  }
+
+  .masthead { --control-height: 2.25rem }
+  .masthead h1 { font-size: 1.1rem }
 }
 
 @media (prefers-reduced-motion: reduce) {

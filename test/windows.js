@@ -12,9 +12,12 @@ async function layoutFaults() {
   // A person can scroll up and down, but not sideways, and not where the overflow is hidden.
   function isReachable(element) {
     element.scrollIntoView({ block: "center" })
-    const { left, right, top, bottom } = box(element), middle = (left + right) / 2
-    const points = [[middle, top + 2], [middle, bottom - 2], [left + 2, (top + bottom) / 2], [right - 2, (top + bottom) / 2]]
-    return points.every(([x, y]) => element.contains(document.elementFromPoint(x, y)))
+    const { left, right, top, bottom } = box(element), x = (left + right) / 2, y = (top + bottom) / 2
+
+    // The headline is tilted, so its edges are a little inside its box.
+    const edges = [[x, top + 4], [x, bottom - 4], [left + 4, y], [right - 4, y]]
+    return left >= 0 && right <= page.clientWidth && top > -1 && bottom < page.clientHeight + 1
+      && edges.every(point => element.contains(document.elementFromPoint(...point)))
       && all("body *").every(other => !other.scrollTop || getComputedStyle(other).overflowY == "auto")
   }
 

@@ -70,6 +70,9 @@ pub fn shoot() {
   flick = @draft else return
   cancel()
   play.flick_by_hand(flick)
+
+  // In a small window, the sliders have pushed it off the screen.
+  Window.scroll_into_view("desk")
 }
 
 // On a tall screen the notebook is below the desk, and a player has to see both to aim.
@@ -125,7 +128,14 @@ pub fn let_go(pointer: Int) {
   if held.pointer != pointer { return }
   @grip = none
   if not held.is_pulled { return }
-  if held.is_on_pencil { shoot() } else { show_desk_and_sliders() }
+  if held.is_on_pencil {
+    shoot()
+  } else {
+    show_desk_and_sliders()
+
+    // If there isn't room for both, the one that's in use stays.
+    Window.scroll_into_view("desk")
+  }
 }
 
 pub fn interrupt() {

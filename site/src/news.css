@@ -1,10 +1,12 @@
 .news {
   grid-area: news;
   display: flex;
+  flex-wrap: wrap;
   align-items: center;
+  align-content: center;
   justify-content: center;
-  gap: 0.9rem;
-  height: 3.5rem;
+  gap: 0.125rem 0.9rem;
+  min-height: var(--news-height);
   padding: 0 0.75rem;
   color: var(--chalk);
   font-size: clamp(0.8rem, 1.6vw, 1.1rem);
@@ -21,6 +23,12 @@ strong {
   white-space: nowrap;
   rotate: -1.5deg;
   transition: background 0.3s;
+}
+
+/* It goes below the headline if it would be narrower than this beside it. */
+p {
+  flex: 1 1 7.5rem;
+  max-width: max-content;
 }
 
 .over strong { background: var(--ink) }

@@ -122,6 +122,9 @@ pub fn let_go(pointer: Int) {
   @grip = none
   if began.is_tap { @moved = now.sent_to(began.start, play.duel.turn) }
   show_desk_and_button()
+
+  // If there isn't room for both, the one that's in use stays.
+  Window.scroll_into_view("desk")
 }
 
 pub fn interrupt() { @grip = none }

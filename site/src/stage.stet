@@ -18,7 +18,7 @@ const finger_wobble_pixels = 10.0
 
 var camera = fitting_camera()
 
-// style.css changes the page's layout by the same query.
+// style.css sets the picture's height by the same query.
 fn fitting_camera() -> Camera {
   if Window.matches_media("(orientation: portrait)") { :upright } else { :wide }
 }

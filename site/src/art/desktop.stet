@@ -27,7 +27,16 @@ pub view Desktop() {
     />
   }
   <rect x={left} y={top + 7.0} width={width} height={depth} rx="3" fill="#7b4c22"/>
-  <rect class="desk-top" x={left} y={top} width={width} height={depth} rx="2" fill="url(#varnish)"/>
+  <rect
+    id="desk"
+    class="desk-top"
+    x={left}
+    y={top}
+    width={width}
+    height={depth}
+    rx="2"
+    fill="url(#varnish)"
+  />
   <g clip-path="url(#desk-edge)" fill="none" stroke="#8a5420">
     for line in 0..grain_count {
       <path
