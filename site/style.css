@@ -137,7 +137,12 @@ dialog h2 { font-size: 1.7rem }
 @media (orientation: portrait), (width < 35.5rem) {
   main {
     --stage-height: clamp(170px, 100svh - 12.5rem, 71vw);
-    grid-template: "masthead" "news" "stage" var(--stage-height) "notebook" / minmax(0, 1fr);
+    grid-template:
+      "masthead"
+      "news"
+      "stage" minmax(var(--stage-height), max-content)
+      "notebook"
+      / minmax(0, 1fr);
     padding: 0.5rem 0;
   }
 

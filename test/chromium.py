@@ -133,6 +133,6 @@ def has_passed(case, *arguments):
 
 def run_cases(*cases):
     """Runs each (function, arguments…) in a browser of its own, and reports all that fail."""
-    with ThreadPoolExecutor(2) as pool:
+    with ThreadPoolExecutor(4) as pool:
         outcomes = list(pool.map(lambda case: has_passed(*case), cases))
     sys.exit(not all(outcomes))

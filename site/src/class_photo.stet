@@ -15,7 +15,13 @@ live is_aside = @put_aside_in == play.duel_number
 
 fn set_aside(is_aside: Bool) {
   @put_aside_in = if is_aside { play.duel_number } else { none }
+  if is_aside { Window.scroll_into_view("stage") } else { show_result() }
+}
+
+// The result may be taller than the window.
+fn show_result() {
   Window.scroll_into_view("stage")
+  Window.scroll_into_view("verdict")
 }
 
 // This goes in the notebook, where it covers none of the desk.
@@ -35,7 +41,12 @@ pub view ClassPhoto(pencils: [Pencil]) {
   task pause {
     await sleep(1200ms)
     @is_ready = true
-    Window.scroll_into_view("stage")
+    show_result()
+  }
+
+  fn start_rematch() {
+    play.start(@rematch)
+    Window.scroll_into_view("news")
   }
 
   if @is_ready and not @is_aside {
@@ -48,12 +59,7 @@ pub view ClassPhoto(pencils: [Pencil]) {
       </p>
       <div class="row">
         <button on.click={set_aside(true)}>"See the desk"</button>
-        <button
-          class="primary"
-          aria-describedby="verdict"
-          autofocus
-          on.click={play.start(@rematch)}
-        >
+        <button class="primary" aria-describedby="verdict" autofocus on.click={start_rematch()}>
           "Rematch, with {@rematch.first.title} first"
         </button>
       </div>

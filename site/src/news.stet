@@ -29,7 +29,7 @@ fn detail() -> Text {
 }
 
 pub view News() {
-  <div class="news {play.duel.turn.name}" class.over={play.duel.is_over()} role="status">
+  <div id="news" class="news {play.duel.turn.name}" class.over={play.duel.is_over()} role="status">
     <strong>{headline()}</strong>
     <p>{detail()}</p>
   </div>
