@@ -28,47 +28,50 @@ def contrast(a, b):
     return (max(a, b) + 0.05) / (min(a, b) + 0.05)
 
 
-def expect_legible(tab, label, part):
-    seen = pixels(tab, f"{control(label)}.closest('button, label').querySelector('{part}')")
-    ratio = contrast(min(seen), max(seen))
-    assert ratio >= 4.5, f"{label}'s {part} has a contrast of {ratio:.1f}"
+def card(label):
+    return f"{control(label)}.closest('button, label')"
 
 
-def expect_unlike(label, before, after):
-    share = sum(contrast(a, b) >= 3 for a, b in zip(before, after)) / len(before)
-    assert share >= 0.2, f"only {share:.0%} of {label} changes"
+def is_on(tab, label):
+    return tab.run(f"(it => it.checked || it.ariaPressed == 'true')({control(label)})")
 
 
-def open_in(tab, theme):
+def look_at(tab, label):
+    """Checks its words and its icon, with the mouse on it and off, and gives its picture."""
+    parts = f"{card(label)}.querySelectorAll('b, span, .icon > svg')"
+    box = tab.run(f"{card(label)}.getBoundingClientRect().toJSON()")
+    for x, y in [(box["x"] + 5, box["y"] + 5), (0, 0)]:
+        tab.call("Input.dispatchMouseEvent", type="mouseMoved", x=x, y=y)
+        tab.run("document.getAnimations().forEach(it => it.finish())")
+        for index in range(tab.run(f"{parts}.length")):
+            seen = pixels(tab, f"{parts}[{index}]")
+            ratio = contrast(min(seen), max(seen))
+            assert ratio >= 4.5, f"part {index} of {label} has a contrast of {ratio:.1f}"
+    return pixels(tab, card(label))
+
+
+def every_switch(tab, theme, dialog, count):
+    """Each control that's on or off can be read both ways, and much of it changes between them."""
     media = {"forced-colors": "active", "prefers-color-scheme": theme, "prefers-reduced-motion": "reduce"}
     tab.call("Emulation.setEmulatedMedia", features=[{"name": name, "value": it} for name, it in media.items()])
     tab.call("Emulation.setDeviceMetricsOverride", width=1280, height=800, deviceScaleFactor=1, mobile=False)
     tab.visit()
     tab.wait_for(control("New duel"))
+    if dialog:
+        tab.press(dialog)
+        tab.wait_for(control("Start"))
+    switches = f"{'dialog' if dialog else 'main'} :is([type=radio], [type=checkbox], [aria-pressed]):enabled"
+    labels = tab.run(f"[...document.querySelectorAll('{switches}')].map(it => it.ariaLabel)")
+    assert len(labels) >= count, f"it found only {labels}"
 
-
-def chosen_cards(tab, theme):
-    open_in(tab, theme)
-    tab.press("New duel")
-    for label in ["Prefect", "Art", "Place your own"]:
-        tab.wait_for(control(label))
-        before = pixels(tab, control(label))
+    # One that's on at first is turned off by a later one, and is tried after that.
+    for label in sorted(labels, key=lambda label: is_on(tab, label)):
+        was_on, before = is_on(tab, label), look_at(tab, label)
         tab.press(label)
-        expect_unlike(label, before, pixels(tab, control(label)))
+        assert is_on(tab, label) != was_on, f"{label} didn't switch"
+        share = sum(contrast(a, b) >= 3 for a, b in zip(before, look_at(tab, label))) / len(before)
+        assert share >= 0.2, f"only {share:.0%} of {label} changes"
 
 
-def picked_pencil(tab, theme):
-    open_in(tab, theme)
-    tab.press("Red HB")
-    for part in ["b", ".length"]:
-        expect_legible(tab, "Red HB", part)
-
-
-def sound(tab, theme):
-    open_in(tab, theme)
-    for _ in ["on", "off"]:
-        expect_legible(tab, "Sound", "svg")
-        tab.press("Sound")
-
-
-run_cases(*[(case, theme) for case in [chosen_cards, picked_pencil, sound] for theme in ["light", "dark"]])
+screens = [("New duel", 9), (None, 4)]
+run_cases(*[(every_switch, theme, *screen) for theme in ["light", "dark"] for screen in screens])
