@@ -21,6 +21,8 @@ At the end, **See the desk** puts the result aside, and **Show the result** in t
 
 The page works in **any window that's at least 320 pixels wide and 240 tall.** It may scroll up and down, but never sideways. The desk's long side is at least 200 pixels, the whole desk fits on the screen, and the headline and the news aren't cut off. In a window under 568 pixels wide, or an upright one, the notebook is below the desk. If there's no room to see both, the page scrolls to the one that's in use, and to the desk as a flick is played. The result appears with its verdict in view and a lineup at least 160 pixels tall, and the rest of it can be scrolled to.
 
+With forced colors, as in Windows' contrast themes, the chosen cards in New duel, the picked pencil and the Sound button, when it's on, are in the theme's highlight colors.
+
 ## The rules
 
 - Each side has three pencils of 150 mm, and the sides take turns to flick one.
@@ -108,6 +110,7 @@ It's also proved that pressing the picked pencil again keeps its aim and strengt
 - **The rest of the page:** the mouse, touch and keyboard, interrupted pulls, and the figures, sentences and drawings that it shows. A finger that slips less than ten pixels flicks nothing.
 - **What's in view.** The price tag stays in the picture, and clear of the dot and the marker. On screens of four shapes, picking a pencil in the notebook shows the desk and the sliders together, and the result is scrolled to. A drag from the bare desk leaves the desk and Flick in view, and moving the pencil in hand leaves the desk and Put down in view. With the result put aside, the whole desk shows. The Rules' prices fit a phone without scrolling sideways.
 - **Small windows.** test/windows.py tries 72 sizes from 320 by 240 up, by touch and by mouse, for the size of the desk and the lineup, the news, and that each control can be reached. It has only the fonts of the machine that runs it.
+- **High contrast.** test/high_contrast.py reads the pixels of each control that's on or off, in Chromium's light and dark forced colors. Nobody has tried it on Windows itself.
 
 The tests run the sounds, but nobody has listened to them. Their waiting for a first press was only checked by hand. The CSS animations have no tests, except that a fall isn't played again after a reload.
 

@@ -57,14 +57,21 @@ main.catching-up {
   container-type: inline-size;
 }
 
-.masthead button {
-  border-color: rgb(255 255 255 / 0.3);
-  background: rgb(0 0 0 / 0.15);
-  color: var(--chalk);
+/* With forced colors, the look marks a pressed button in the theme's own, which ours would spoil. */
+@media not (forced-colors: active) {
+  .masthead button {
+    border-color: rgb(255 255 255 / 0.3);
+    background: rgb(0 0 0 / 0.15);
+    color: var(--chalk);
+  }
+
+  .masthead button:hover { background: rgb(255 255 255 / 0.15) }
+  .masthead button:focus-visible { outline-color: var(--chalk) }
 }
 
-.masthead button:hover { background: rgb(255 255 255 / 0.15) }
-.masthead button:focus-visible { outline-color: var(--chalk) }
+@media (forced-colors: active) {
+  [aria-pressed]:focus-visible { outline-color: CanvasText }
+}
 
 h1 {
   margin: 0 auto 0 0;

@@ -55,3 +55,16 @@ legend { font: italic 1.1rem var(--font-heading) }
   border-radius: 0.2rem;
   background: #e0b075;
 }
+
+/* The chosen card looks as a pressed button does. */
+@media (forced-colors: active) {
+  .choice:has(:checked) {
+    forced-color-adjust: none;
+    border-color: Highlight;
+    outline-color: CanvasText;
+    outline-offset: 2px;
+    background: Highlight;
+  }
+
+  .choice:has(:checked) :is(b, span) { color: HighlightText }
+}

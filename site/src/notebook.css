@@ -28,8 +28,11 @@
   opacity: 1;
 }
 
-.member:enabled:hover,
-.member[aria-pressed="true"] { background: color-mix(in srgb, var(--side) 13%, transparent) }
+/* With forced colors, the look marks the picked pencil. */
+@media not (forced-colors: active) {
+  .member:enabled:hover,
+  .member[aria-pressed="true"] { background: color-mix(in srgb, var(--side) 13%, transparent) }
+}
 
 .member svg {
   width: 100%;
