@@ -19,7 +19,7 @@ To place a pencil, drag it, tap the desk where its dot should go, turn it by its
 
 At the end, **See the desk** puts the result aside, and **Show the result** in the notebook brings it back.
 
-The page works in **any window that's at least 320 pixels wide and 240 tall.** It may scroll up and down, but never sideways. The desk's long side is at least 200 pixels, the whole desk fits on the screen, and the headline and the news aren't cut off. In a window under 568 pixels wide, or an upright one, the notebook is below the desk. If there's no room to see both, the page scrolls to the one that's in use, and to the desk as a flick is played. The result appears with its verdict in view and a lineup at least 160 pixels tall, and the rest of it can be scrolled to.
+The page works in **any window that's at least 320 pixels wide and 240 tall.** It may scroll up and down, but never sideways. The desk's long side is at least 200 pixels, the whole desk fits on the screen, and the headline and the news aren't cut off. In a window under 568 pixels wide, or an upright one, the notebook is below the desk. If there's no room to see both, the page scrolls to the one that's in use, and to the desk as a flick is played, with the news unless the window is upright. The result appears with its verdict in view and a lineup at least 160 pixels tall, and the rest of it can be scrolled to.
 
 With forced colors, as in Windows' contrast themes, the chosen cards in New duel, the picked pencil and the Sound button, when it's on, are in the theme's highlight colors.
 

@@ -71,7 +71,9 @@ pub fn shoot() {
   cancel()
   play.flick_by_hand(flick)
 
-  // In a small window, the sliders have pushed it off the screen.
+  // In a small window, the sliders have pushed these off the screen. An upright window keeps the
+  // sliders in view, in place of the news.
+  if Window.matches_media("(orientation: landscape)") { Window.scroll_into_view("news") }
   Window.scroll_into_view("desk")
 }
 

@@ -1,6 +1,8 @@
 // These measure the picture on the screen, so they also cover the camera and the style sheets.
-import test_tabs { BoundingBox, BrowserTab, css, wait }
-import ./helpers { flick, is_in_view, news, start_duel, two_friends, wait_for_rest }
+import test_tabs { BoundingBox, BrowserTab, css, role, wait }
+import ./helpers {
+  flick, is_in_view, news, start_duel, two_friends, two_friends_placing, wait_for_rest,
+}
 import ./rules/vector { Vector }
 
 with test_tabs
@@ -107,6 +109,18 @@ fn expect_clear_news(tab: BrowserTab, lines: [Text], width: Int, height: Int) {
   expect not tab.overflows_horizontally(css("html"))
 }
 
+test "with no room for the sliders too, a drag on the desk leaves the desk in view" {
+  set_time_limit(120s)
+  is_placing = each(false, true)
+  tab = if is_placing { two_friends_placing() } else { two_friends() }
+  tab.resize(320, 240)
+  if not is_placing { tab.click("Red HB") }
+  tab.finger_down(role(:img, "The desk"), 0.0, 0.0)
+  tab.finger_move(role(:img, "The desk"), 0.0, 100.0)
+  tab.finger_up()
+  expect is_in_view(tab, ".desk-top", 240) and not is_in_view(tab, ".controls button", 240)
+}
+
 test "in a small, wide window, the whole desk shows, the news is clear, and the controls work" {
   set_time_limit(120s)
   (width, height) = each((412, 380), (393, 360), (360, 330), (426, 240), (568, 320), (320, 240))
@@ -121,7 +135,8 @@ test "in a small, wide window, the whole desk shows, the news is clear, and the 
     height,
   )
   flick(tab, "Red HB", 40)
-  expect news(tab)[1] == "Red HB paid 4 mm." and is_in_view(tab, ".desk-top", height)
+  expect is_in_view(tab, ".desk-top", height)
+  expect_clear_news(tab, ["Blue to flick", "Red HB paid 4 mm."], width, height)
   start_duel(tab, "A friend", opening: "Place your own")
   expect_clear_news(
     tab,
