@@ -109,7 +109,7 @@ It's also proved that pressing the picked pencil again keeps its aim and strengt
 - **The edge that's drawn.** On a wide screen and on a phone, a pencil falls within a millimeter of where its dot crosses each of the four edges.
 - **The rest of the page:** the mouse, touch and keyboard, interrupted pulls, and the figures, sentences and drawings that it shows. A finger that slips less than ten pixels flicks nothing.
 - **What's in view.** The price tag stays in the picture, and clear of the dot and the marker. On screens of four shapes, picking a pencil in the notebook shows the desk and the sliders together, and the result is scrolled to. A drag from the bare desk leaves the desk and Flick in view, and moving the pencil in hand leaves the desk and Put down in view. With the result put aside, the whole desk shows. The Rules' prices fit a phone without scrolling sideways.
-- **Small windows.** test/windows.py tries 72 sizes from 320 by 240 up, by touch and by mouse, for the size of the desk and the lineup, the news, and that each control can be reached. It has only the fonts of the machine that runs it.
+- **Small windows.** test/windows.py tries 72 sizes from 320 by 240 up, by touch and by mouse, for the size of the desk and the lineup, the news, and that each control can be reached. It has only the fonts of the machine that runs it, including a wide pair.
 - **High contrast.** test/high_contrast.py reads the pixels of each control that's on or off, in Chromium's light and dark forced colors. Nobody has tried it on Windows itself.
 
 The tests run the sounds, but nobody has listened to them. Their waiting for a first press was only checked by hand. The CSS animations have no tests, except that a fall isn't played again after a reload.

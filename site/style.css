@@ -135,7 +135,7 @@ dialog h2 { font-size: 1.7rem }
 
 /* Here the news goes below the headline. */
 @media (35.5rem <= width < 40rem) and (orientation: landscape) {
-  main { --news-height: 3.875rem }
+  main { --news-height: 4.375rem }
   .news { text-align: center }
 }
 

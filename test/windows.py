@@ -22,6 +22,12 @@ def placing(tab):
     tab.wait_for_text("Blocked by the pencil case")
 
 
+# A phone's fonts may be wider than those that the page finds here.
+def in_wide_fonts(tab):
+    placing(tab)
+    tab.run("document.documentElement.style = '--font-sans: DejaVu Sans; --font-heading: DejaVu Serif'")
+
+
 def aiming(tab):
     tab.start_duel("A friend")
     tab.press("Red HB")
@@ -66,5 +72,5 @@ def in_every_window(tab, prepare, is_touch):
     assert not wrong, f"it's wrong at {len(wrong)} of {len(sizes)} sizes, such as " + "\n".join(wrong[:5])
 
 
-parts = [placing, aiming, long_news, result, new_duel, rules]
+parts = [placing, in_wide_fonts, aiming, long_news, result, new_duel, rules]
 run_cases(*[(in_every_window, part, is_touch) for part in parts for is_touch in [True, False]])

@@ -38,7 +38,7 @@ form {
 #obstacle {
   color: #a8430b;
   font-size: 0.8rem;
-  white-space: nowrap;
+  text-align: end;
 }
 
 .slider {

@@ -5,9 +5,9 @@
   align-items: center;
   align-content: center;
   justify-content: center;
-  gap: 0.125rem 0.9rem;
+  gap: 0.25rem 0.9rem;
   min-height: var(--news-height);
-  padding: 0 0.75rem;
+  padding: 0.2rem 0.75rem;
   color: var(--chalk);
   font-size: clamp(0.8rem, 1.6vw, 1.1rem);
   line-height: 1.2;
