@@ -5,7 +5,7 @@ Flick pencils across a school desk to knock your rival's off, and pay for every 
 The page is HTML and SVG, written in Stet. Stet's pages are experimental, and this one has only been tried in Chromium.
 
     stet run --watch    # serves it, and needs Node 22.15 or later
-    stet test --scripts # some of the tests need Chromium, and the script needs Python
+    stet test --scripts # some of the tests need Chromium, and the scripts need Python
     stet prove
     stet release        # writes the site to site/dist
 
@@ -77,7 +77,7 @@ These hold while the page stays open, for all its code, including any that's add
 
 - **A duel changes only by an allowed place, by an allowed flick, by its sliding, or by starting a new one.** So length never comes back. Only the New duel dialog and the result card can start one.
 - **Each new duel, each place and each flick is saved as it's played.** That's proved for a new duel, but only tested for places and flicks. It's also proved that nothing else calls `save`, that a save holds the game's setup, places, flicks and count of flat prices, and that a browser that refuses a save is asked to remove the old one.
-- **A page that's marked as away plays and saves nothing:** no place, flick, slide or new duel. That leaving marks it, and that Back clears the mark only if the page has the latest duel, is only tested.
+- **A page that's marked as away can't change or save its duel,** by a place, a flick, a slide or a new one. It's only tested that leaving marks it, that Back clears the mark exactly when the page has the latest duel, and that an unmarked page plays on.
 - **Each new flick pays by its grade.** Nothing but playing over a save uses the flat price, not even the outlines or the computer's trials.
 - **A flick by hand is refused for the computer's pencils,** and the computer's flick for a person's. The game accepts any other flick that the rules allow, and plays the one that it's given. That a pull or the sliders give it the right one is only tested.
 - **Neither a person nor the computer can place the other's pencils.** A person places only from the Put down button, and at the place that's held. The computer places only at its choice from the places that it has tried.
@@ -108,7 +108,7 @@ It's also proved that pressing the picked pencil again keeps its aim and strengt
 - **Going Back:** at each point of the computer's turn, from a page that's already behind, and with full storage. test/back_button.py tries Chromium's real Back, with a slow server and a reload that's stopped too.
 - **The edge that's drawn.** On a wide screen and on a phone, a pencil falls within a millimeter of where its dot crosses each of the four edges.
 - **The rest of the page:** the mouse, touch and keyboard, interrupted pulls, and the figures, sentences and drawings that it shows. A finger that slips less than ten pixels flicks nothing.
-- **What's in view.** The price tag stays in the picture, and clear of the dot and the marker. On screens of four shapes, picking a pencil in the notebook shows the desk and the sliders together, and the result is scrolled to. A drag from the bare desk leaves the desk and Flick in view, and moving the pencil in hand leaves the desk and Put down in view. With the result put aside, the whole desk shows. The Rules' prices fit a phone without scrolling sideways.
+- **What's in view.** The price tag stays in the picture, and clear of the dot and the marker. On screens of four shapes, picking a pencil in the notebook shows the desk and the sliders together, and the result is scrolled to. Where there's room, a drag from the bare desk leaves the desk and Flick in view, and moving the pencil in hand leaves the desk and Put down in view. With the result put aside, the whole desk shows. The Rules' prices fit a phone without scrolling sideways.
 - **Small windows.** test/windows.py tries 72 sizes from 320 by 240 up, by touch and by mouse, for the size of the desk and the lineup, the news, and that each control can be reached. It has only the fonts of the machine that runs it, including a wide pair.
 - **High contrast.** test/high_contrast.py reads the pixels of each control that's on or off, in Chromium's light and dark forced colors. Nobody has tried it on Windows itself.
 
