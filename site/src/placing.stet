@@ -51,16 +51,12 @@ pub fn slide_to(forward: Int, across: Int, turn: Int) {
 pub action put_down() {
   skip if running
 
-  if place_held() { await sleep(500ms) }
-}
-
-fn place_held() -> Bool {
   claim before Game.place_by_hand(_, given) { old @place == given }
 
-  chosen = @movable else return false
-  is_placed = play.place_by_hand(chosen)
-  if is_placed { reset() }
-  is_placed
+  chosen = @movable else return
+  if not play.place_by_hand(chosen) { return }
+  reset()
+  await sleep(500ms)
 }
 
 // The handle is just beyond the tip, and comes in along the pencil to stay in the picture.
