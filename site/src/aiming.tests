@@ -1,35 +1,17 @@
-import test_tabs { BrowserTab, css, open_tab, role }
+import test_tabs { BrowserTab, css, open_tab }
 import ./helpers {
-  flick, is_in_view, lengths, news, placement_of, readings, two_friends, wait_for_rest,
+  Pointer, begin_drag, desk, drag_along, flick, is_in_view, is_unplayed, lengths, news,
+  placement_of, readings, two_friends, wait_for_rest,
 }
 
 with test_tabs
 
-fn desk() -> Text { role(:img, "The desk") }
-
 // Red's HB lies across the desk with its middle at (-180, 0). This pulls it 52 mm to the left.
 fn mid_pull() -> BrowserTab {
   tab = two_friends()
-  tab.point_at(desk(), -180.0, 0.0)
-  tab.pointer_down()
-  tab.point_at(desk(), -232.0, 0.0)
+  begin_drag(tab, :mouse, [(-180.0, 0.0), (-232.0, 0.0)])
   tab
 }
-
-fn drag(tab: BrowserTab, from: Vector, to: Vector, is_finger: Bool) {
-  if is_finger {
-    tab.finger_down(desk(), from.x, from.y)
-    tab.finger_move(desk(), to.x, to.y)
-    tab.finger_up()
-  } else {
-    tab.point_at(desk(), from.x, from.y)
-    tab.pointer_down()
-    tab.point_at(desk(), to.x, to.y)
-    tab.pointer_up()
-  }
-}
-
-fn is_unplayed(tab: BrowserTab) -> Bool { tab.is_visible("24 flicks until the bell") }
 
 test "pulling back and letting go flicks the other way, at the price on the tag" {
   tab = mid_pull()
@@ -52,17 +34,13 @@ test "a slanting pull aims the opposite way, however the desk is turned" {
     each((1280, 800, (-180.0, 0.0), (-220.0, -30.0)), (390, 800, (0.0, 180.0), (-30.0, 220.0)))
   tab = two_friends()
   tab.resize(width, height)
-  tab.point_at(desk(), from.0, from.1)
-  tab.pointer_down()
-  tab.point_at(desk(), to.0, to.1)
+  begin_drag(tab, :mouse, [from, to])
   expect readings(tab) == ["the middle", "37° right of HB", "38 of 100"]
 }
 
 test "the press chooses where the pencil is struck, and a click only picks it" {
   tab = two_friends()
-  tab.point_at(desk(), -176.0, -74.0)
-  tab.pointer_down()
-  tab.pointer_up()
+  drag_along(tab, :mouse, [(-176.0, -74.0)])
   expect readings(tab)[0] == "100% to tip" and is_unplayed(tab)
   expect tab.attribute(css(".guide"), "transform") == "translate(-180.0 -69.5)"
 }
@@ -92,17 +70,13 @@ test "a pull is called off if the window changes size under it" {
 
 test "a rival's pencil can't be pulled" {
   tab = two_friends()
-  tab.point_at(desk(), 180.0, 0.0)
-  tab.pointer_down()
-  tab.point_at(desk(), 100.0, 0.0)
-  tab.pointer_up()
+  drag_along(tab, :mouse, [(180.0, 0.0), (100.0, 0.0)])
   expect is_unplayed(tab)
 }
 
 test "a second finger doesn't disturb a pull, and an interrupted touch flicks nothing" {
   tab = two_friends()
-  tab.finger_down(desk(), -180.0, 0.0)
-  tab.finger_move(desk(), -232.0, 0.0)
+  begin_drag(tab, :finger, [(-180.0, 0.0), (-232.0, 0.0)])
   tab.finger_down(desk(), -205.0, 120.0, finger: 2)
   tab.finger_move(desk(), -300.0, 120.0, finger: 2)
   tab.finger_up(finger: 2)
@@ -115,8 +89,7 @@ test "on a phone the desk is upright, and Red pulls down to flick at Blue" {
   tab = two_friends()
   tab.resize(390, 800)
   expect not tab.overflows_horizontally(css("html"))
-  tab.finger_down(desk(), 0.0, 180.0)
-  tab.finger_move(desk(), 0.0, 360.0)
+  begin_drag(tab, :finger, [(0.0, 180.0), (0.0, 360.0)])
   expect readings(tab) == ["the middle", "at Blue HB", "100 of 100"]
   tab.finger_up()
   expect lengths(tab).starts_with("150 mm, 110 mm")
@@ -133,9 +106,7 @@ test "a picked pencil can be aimed from anywhere, but no harder than it can pay 
   // It has paid 40, 40 and 12 mm, and so has 28 to spare.
   tab.click("Red HB")
   expect tab.attribute("Strength", "max") == "85"
-  tab.point_at(desk(), 350.0, 250.0)
-  tab.pointer_down()
-  tab.point_at(desk(), 100.0, 250.0)
+  begin_drag(tab, :mouse, [(350.0, 250.0), (100.0, 250.0)])
   expect readings(tab)[2] == "85 of 85" and tab.texts(css("#bill")) == ["58 → 30 mm"]
   tab.pointer_up()
   tab.click("Flick")
@@ -145,9 +116,7 @@ test "a picked pencil can be aimed from anywhere, but no harder than it can pay 
 test "the computer's pencils can't be pulled while it's thinking" {
   tab = open_tab("/")
   flick(tab, "Red HB", 5)
-  tab.point_at(desk(), 180.0, 0.0)
-  tab.pointer_down()
-  tab.point_at(desk(), 100.0, 0.0)
+  begin_drag(tab, :mouse, [(180.0, 0.0), (100.0, 0.0)])
   expect readings(tab).is_empty()
   tab.pointer_up()
   expect tab.is_visible("23 flicks until the bell")
@@ -157,9 +126,7 @@ test "on a phone that's on its side, a tap that slips six pixels only picks the 
   set_time_limit(120s)
   tab = two_friends()
   tab.resize(667, 320)
-  tab.finger_down(desk(), -180.0, 0.0)
-  tab.finger_move(desk(), -180.0, 15.0)
-  tab.finger_up()
+  drag_along(tab, :finger, [(-180.0, 0.0), (-180.0, 15.0)])
   expect is_unplayed(tab) and tab.is_visible("Flick")
 }
 
@@ -172,10 +139,7 @@ test "on any screen, a finger that lifts near where it landed flicks nothing, an
   pixel = 640.0 / max(top.width, top.height)
   (x, y) = if height > width { (0.0, 180.0) } else { (-180.0, 0.0) }
   for (furthest, last) in [(9.0, 9.0), (60.0, -9.0), (20.0, 20.0)] {
-    tab.finger_down(desk(), x, y)
-    tab.finger_move(desk(), x + furthest * pixel, y)
-    tab.finger_move(desk(), x, y + last * pixel)
-    tab.finger_up()
+    drag_along(tab, :finger, [(x, y), (x + furthest * pixel, y), (x, y + last * pixel)])
     expect is_unplayed(tab) == (last.abs() < 10.0)
   }
 }
@@ -184,11 +148,8 @@ test "on a phone, a swipe up the bare desk only lines up the picked pencil's fli
   set_time_limit(120s)
   tab = two_friends()
   tab.resize(375, 667)
-  tab.finger_down(desk(), 0.0, 180.0)
-  tab.finger_up()
-  tab.finger_down(desk(), 100.0, 60.0)
-  tab.finger_move(desk(), 100.0, -90.0)
-  tab.finger_up()
+  drag_along(tab, :finger, [(0.0, 180.0)])
+  drag_along(tab, :finger, [(100.0, 60.0), (100.0, -90.0)])
   expect is_unplayed(tab) and lengths(tab) == "150 mm, 150 mm, 150 mm, 150 mm, 150 mm, 150 mm"
   expect readings(tab) == ["the middle", "180° left of HB", "100 of 100"]
   expect is_in_view(tab, ".desk-top, [aria-label=Flick]", 667)
@@ -199,12 +160,12 @@ test "on a phone, a swipe up the bare desk only lines up the picked pencil's fli
 
 test "no drag from out of a pencil's reach costs a turn, and each is left ready to flick" {
   set_time_limit(240s)
-  (width, height, is_finger) = each(
-    (1280, 800, false),
-    (640, 800, false),
-    (375, 667, true),
-    (320, 500, true),
-    (667, 320, true),
+  (width, height, pointer) = each(
+    (1280, 800, Pointer.mouse),
+    (640, 800, Pointer.mouse),
+    (375, 667, Pointer.finger),
+    (320, 500, Pointer.finger),
+    (667, 320, Pointer.finger),
   )
   tab = two_friends()
   tab.resize(width, height)
@@ -212,7 +173,7 @@ test "no drag from out of a pencil's reach costs a turn, and each is left ready 
 
   // They begin just out of reach on each side of the pencil, on the ink pot, on a rival and on the
   // floor. The first ends on the pencil, and the second crosses it.
-  gap = if is_finger { 34.0 } else { 18.0 }
+  gap = if pointer == :finger { 34.0 } else { 18.0 }
   for (x, y, along, across, aim) in [
     (-180.0 + gap, 0.0, -gap, 0.0, "at Blue HB"),
     (-180.0 - gap, 0.0, 90.0, 0.0, "180° left of HB"),
@@ -220,13 +181,9 @@ test "no drag from out of a pencil's reach costs a turn, and each is left ready 
     (180.0, 0.0, 0.0, -40.0, "90° right of HB"),
     (-345.0, 230.0, 70.0, -70.0, "135° right of HB"),
   ] {
-    (from, to) = (Vector { x, y }, Vector { x: x + along, y: y + across })
-    if height > width {
-      drag(tab, -from.quarter_turned(), -to.quarter_turned(), is_finger)
-    } else {
-      drag(tab, from, to, is_finger)
-    }
-
+    path = [(x, y), (x + along, y + across)]
+    upright = path.map(((right, down)) => (down, -right))
+    drag_along(tab, pointer, if height > width { upright } else { path })
     expect is_unplayed(tab)
     expect readings(tab)[..2] == ["the middle", aim] and tab.count(css(".arrow")) == 1
     expect is_in_view(tab, ".desk-top, [aria-label=Flick]", height)

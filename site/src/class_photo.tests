@@ -1,6 +1,8 @@
 import json
-import test_tabs { BrowserTab, becomes_true, css, open_blank_tab, open_tab, role, wait }
-import ./helpers { flick, is_in_view, lengths, news, scene, start_duel, throw_duel, two_friends }
+import test_tabs { BrowserTab, becomes_true, css, open_blank_tab, open_tab, wait }
+import ./helpers {
+  drag_along, flick, is_in_view, lengths, news, scene, start_duel, throw_duel, two_friends,
+}
 
 with test_tabs
 
@@ -134,10 +136,7 @@ test "the result can be put aside to see the whole desk, where nothing can be fl
 
   // This pulls from where Blue's 2B lies, which is elsewhere in the upright picture.
   (x, y) = if width < height { (138.0, -205.0) } else { (205.0, 138.0) }
-  tab.point_at(role(:img, "The desk"), x, y)
-  tab.pointer_down()
-  tab.point_at(role(:img, "The desk"), 0.0, 0.0)
-  tab.pointer_up()
+  drag_along(tab, :mouse, [(x, y), (0.0, 0.0)])
   expect tab.is_disabled("Blue 2B") and scene(tab) == ended
   tab.click("Show the result")
   expect tab.is_visible("Blue wins!") and is_in_view(tab, ".photo > *", height)

@@ -1,5 +1,7 @@
-import test_tabs { css, role }
-import ./helpers { flick, lengths, news, placement_of, readings, scene, two_friends, wait_for_rest }
+import test_tabs { css }
+import ./helpers {
+  drag_along, flick, lengths, news, placement_of, readings, scene, two_friends, wait_for_rest,
+}
 
 with test_tabs
 
@@ -186,9 +188,7 @@ test "pressing the picked pencil again keeps its aim and strength, and another s
   tab.type("Strength", "70")
   tab.click("Red HB")
   expect readings(tab) == ["20% to tip", "25° right of HB", "70 of 100"]
-  tab.point_at(role(:img, "The desk"), -180.0, -34.75)
-  tab.pointer_down()
-  tab.pointer_up()
+  drag_along(tab, :mouse, [(-180.0, -34.75)])
   expect readings(tab) == ["50% to tip", "25° right of HB", "70 of 100"]
   tab.click("Red 2B")
   expect readings(tab) == ["the middle", "at Blue HB", "30 of 100"]

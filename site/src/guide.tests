@@ -111,12 +111,6 @@ test "at full strength, the outermost spot depends on the grade" with test_tabs 
   expect (spread * spin / (5.0 * drift.dot(axis.quarter_turned()))).is_near(toward_tip, 0.001)
 }
 
-fn covers(tab: BrowserTab, selector: Str) -> Bool {
-  (tag, other) = (tab.bounding_box(css(".tag")), tab.bounding_box(css(selector)))
-  other.x - tag.width < tag.x < other.x + other.width
-    and other.y - tag.height < tag.y < other.y + other.height
-}
-
 test "the price tag leaves Red HB's dot showing, at 50% to tip and full strength" with test_tabs {
   set_time_limit(120s)
   (width, height) = each((1280, 800), (375, 667))
@@ -125,7 +119,10 @@ test "the price tag leaves Red HB's dot showing, at 50% to tip and full strength
   tab.click("Red HB")
   tab.type("Strike", "50")
   tab.type("Strength", "100")
-  expect not covers(tab, "[data-piece='Red HB'] .balance-point") and not covers(tab, ".spot")
+  tag = tab.bounding_box(css(".tag"))
+  for mark in ["[data-piece='Red HB'] .balance-point", ".spot"] {
+    expect not tag.overlaps(tab.bounding_box(css(mark)))
+  }
 }
 
 fn on_screen(point: Vector, camera: Camera) -> Vector {

@@ -1,5 +1,32 @@
 // What the page tests share.
-import test_tabs { BrowserTab, becomes_true, css, open_tab, wait }
+import test_tabs { BrowserTab, becomes_true, css, open_tab, role, wait }
+
+// Points in this are in millimeters from the desk's middle, right and down the screen.
+pub fn desk() -> Text { role(:img, "The desk") }
+
+pub type Pointer = mouse | finger
+
+// Presses at the path's first point, moves through the rest, and holds on.
+pub fn begin_drag(tab: BrowserTab, pointer: Pointer, path: [(F64, F64)]) {
+  for i, (x, y) in path {
+    match pointer {
+      :mouse => {
+        tab.point_at(desk(), x, y)
+        if i == 0 { tab.pointer_down() }
+      }
+      :finger => if i == 0 { tab.finger_down(desk(), x, y) } else { tab.finger_move(desk(), x, y) }
+    }
+  }
+}
+
+// A path of one point is a click or a tap.
+pub fn drag_along(tab: BrowserTab, pointer: Pointer, path: [(F64, F64)]) {
+  begin_drag(tab, pointer, path)
+  match pointer {
+    :mouse => tab.pointer_up()
+    :finger => tab.finger_up()
+  }
+}
 
 pub fn placement_of(tab: BrowserTab, name: Str) -> Text {
   tab.attribute(css("[data-piece='{name}'] > g"), "transform") else panic("it isn't drawn")
@@ -30,6 +57,8 @@ pub fn lengths(tab: BrowserTab) -> Text { tab.texts(css(".member .length")).join
 pub fn news(tab: BrowserTab) -> List<Text> { tab.texts(css(".news > *")) }
 pub fn readings(tab: BrowserTab) -> List<Text> { tab.texts(css(".reading")) }
 
+pub fn is_unplayed(tab: BrowserTab) -> Bool { tab.is_visible("24 flicks until the bell") }
+
 pub fn held_placement(tab: BrowserTab) -> Text {
   tab.attribute(css(".held"), "transform") else panic("there's no pencil in hand")
 }
@@ -37,8 +66,8 @@ pub fn held_placement(tab: BrowserTab) -> Text {
 // All that the page shows of a duel: the news, the notebook's figures, and where everything lies.
 pub fn scene(tab: BrowserTab) -> List<Text> {
   var shown = tab.texts(css(".news > *, .team h2, .member .length, .bell p"))
-  for place in 1..=tab.count(css("[data-piece]")) {
-    piece = css(":nth-child({place} of [data-piece]) > g")
+  for number in 1..=tab.count(css("[data-piece]")) {
+    piece = css(":nth-child({number} of [data-piece]) > g")
     shown.push(tab.attribute(piece, "transform") else panic("it isn't drawn"))
   }
 

@@ -1,8 +1,8 @@
 import random
-import test_tabs { BrowserTab, css, open_tab, role, wait }
+import test_tabs { BrowserTab, css, open_tab, wait }
 import ./helpers {
-  flick, held_placement, hold_at, is_in_view, lengths, news, placement_of, put, put_at, put_usually,
-  readings, scene, start_duel, throw_duel, two_friends, two_friends_placing,
+  desk, drag_along, flick, held_placement, hold_at, is_in_view, lengths, news, placement_of, put,
+  put_at, put_usually, readings, scene, start_duel, throw_duel, two_friends, two_friends_placing,
 }
 import ./rules/pencil { Side }
 
@@ -216,25 +216,6 @@ test "on a 375 by 667 phone, all of New duel is in view" {
   expect is_in_view(tab, "dialog button", (dialog.y + dialog.height).to_int_clamped(0, 667))
 }
 
-fn desk() -> Text { role(:img, "The desk") }
-
-fn mouse(tab: BrowserTab, path: [(F64, F64)]) {
-  for i, (x, y) in path {
-    tab.point_at(desk(), x, y)
-    if i == 0 { tab.pointer_down() }
-  }
-
-  tab.pointer_up()
-}
-
-fn finger(tab: BrowserTab, path: [(F64, F64)]) {
-  for i, (x, y) in path {
-    if i == 0 { tab.finger_down(desk(), x, y) } else { tab.finger_move(desk(), x, y) }
-  }
-
-  tab.finger_up()
-}
-
 fn place_of(tab: BrowserTab) -> Text {
   ["Forward", "Across", "Turn"].map(label => tab.value(label)).join(" ")
 }
@@ -248,13 +229,13 @@ fn phone() -> BrowserTab {
 test "on a phone, a tap sends the dot, a drag stops at the zone's limit, and the handle only turns" {
   set_time_limit(120s)
   tab = phone()
-  finger(tab, [(60.0, 150.0)])
+  drag_along(tab, :finger, [(60.0, 150.0)])
   expect place_of(tab) == "170 60 -18" and is_in_view(tab, ".stage, #place button", 667)
-  finger(tab, [(60.0, 150.0), (60.0, 0.0)])
+  drag_along(tab, :finger, [(60.0, 150.0), (60.0, 0.0)])
   expect place_of(tab) == "220 60 -18"
 
   // The handle is 95 mm from the dot, and 18° left of straight up the screen.
-  finger(tab, [(30.6, 9.6), (200.0, 100.0)])
+  drag_along(tab, :finger, [(30.6, 9.6), (200.0, 100.0)])
   expect place_of(tab) == "220 60 90" and news(tab)[0] == "Red to place 2B"
   expect is_in_view(tab, ".stage, #place button", 667)
 }
@@ -263,7 +244,7 @@ test "a tap isn't heard by a slider that scrolls under the finger" {
   set_time_limit(120s)
   below: Int = each(290, 300, 310, 320)
   tab = phone()
-  finger(tab, [(100.0, F64(below))])
+  drag_along(tab, :finger, [(100.0, F64(below))])
   wait(1s)
   expect place_of(tab) == "{320 - below} 100 -18"
 }
@@ -271,14 +252,14 @@ test "a tap isn't heard by a slider that scrolls under the finger" {
 test "Blue's pencil follows the mouse from where it's held, as Blue sees it" {
   tab = two_friends_placing()
   tab.click("Put down")
-  mouse(tab, [(250.0, 30.0)])
+  drag_along(tab, :mouse, [(250.0, 30.0)])
   expect place_of(tab) == "70 -30 -18"
   tab.type("Turn", "0")
-  mouse(tab, [(290.0, 32.0), (-100.0, 0.0), (288.0, 29.0)])
+  drag_along(tab, :mouse, [(290.0, 32.0), (-100.0, 0.0), (288.0, 29.0)])
   expect place_of(tab) == "72 -27 0"
-  mouse(tab, [(153.0, 27.0), (248.0, 127.0), (348.0, 127.0)])
+  drag_along(tab, :mouse, [(153.0, 27.0), (248.0, 127.0), (348.0, 127.0)])
   expect place_of(tab) == "72 -27 -135"
-  mouse(tab, [(248.0, 27.0), (370.0, -260.0)])
+  drag_along(tab, :mouse, [(248.0, 27.0), (370.0, -260.0)])
   expect place_of(tab) == "0 210 -135" and news(tab)[0] == "Blue to place 2B"
 }
 
@@ -286,11 +267,11 @@ test "a tap just beside the pencil sends it there, even if the finger slips, but
   set_time_limit(120s)
   tab = two_friends_placing()
   hold_at(tab, 100, 0, 0)
-  finger(tab, [(-180.0, 0.0)])
+  drag_along(tab, :finger, [(-180.0, 0.0)])
   expect place_of(tab) == "100 0 0"
-  finger(tab, [(-220.0, 20.0), (-216.0, 24.0)])
+  drag_along(tab, :finger, [(-220.0, 20.0), (-216.0, 24.0)])
   expect place_of(tab) == "100 20 0"
-  finger(tab, [(200.0, -100.0)])
+  drag_along(tab, :finger, [(200.0, -100.0)])
   expect place_of(tab) == "220 -100 0"
 }
 
@@ -298,9 +279,9 @@ test "a pencil that's down can't be tapped, moved or pulled while others are wai
   tab = two_friends_placing()
   put_usually(tab, 2)
   before = (scene(tab), place_of(tab))
-  mouse(tab, [(-205.0, -138.0)])
-  mouse(tab, [(-205.0, -138.0), (-290.0, -138.0)])
-  mouse(tab, [(0.0, 100.0), (-90.0, 100.0)])
+  drag_along(tab, :mouse, [(-205.0, -138.0)])
+  drag_along(tab, :mouse, [(-205.0, -138.0), (-290.0, -138.0)])
+  drag_along(tab, :mouse, [(0.0, 100.0), (-90.0, 100.0)])
   expect (scene(tab), place_of(tab)) == before and tab.count(css(".guide")) == 0
 }
 
@@ -309,8 +290,8 @@ test "a person can't move the computer's pencil, or put it down" {
   tab = two_friends()
   start_duel(tab, "Prefect", opening: "Place your own")
   tab.click("Put down")
-  mouse(tab, [(205.0, 138.0), (250.0, 0.0)])
-  mouse(tab, [(300.0, 0.0)])
+  drag_along(tab, :mouse, [(205.0, 138.0), (250.0, 0.0)])
+  drag_along(tab, :mouse, [(300.0, 0.0)])
   expect held_placement(tab) == "translate(205.0 138.0) rotate(162.0)"
   expect tab.count(css(".handle, #place input, #place button")) == 0
   wait(3s)
@@ -333,7 +314,7 @@ test "a second finger doesn't disturb a drag, and one that's cut short moves not
   tab.finger_down(desk(), 300.0, 0.0)
   tab.cancel_touch()
   expect place_of(tab) == "115 -138 -18"
-  finger(tab, [(300.0, 0.0)])
+  drag_along(tab, :finger, [(300.0, 0.0)])
   expect place_of(tab) == "20 0 -18"
 }
 
@@ -354,6 +335,6 @@ test "a handle that has come in along its pencil still turns it" {
   set_time_limit(120s)
   tab = phone()
   hold_at(tab, 100, 210, 90)
-  finger(tab, [(240.0, 220.0), (210.0, 100.0)])
+  drag_along(tab, :finger, [(240.0, 220.0), (210.0, 100.0)])
   expect place_of(tab) == "100 210 0"
 }

@@ -1,7 +1,7 @@
 // These measure the picture on the screen, so they also cover the camera and the style sheets.
-import test_tabs { BoundingBox, BrowserTab, css, role, wait }
+import test_tabs { BrowserTab, css, wait }
 import ./helpers {
-  flick, is_in_view, news, start_duel, two_friends, two_friends_placing, wait_for_rest,
+  drag_along, flick, is_in_view, news, start_duel, two_friends, two_friends_placing, wait_for_rest,
 }
 import ./rules/vector { Vector }
 
@@ -94,16 +94,12 @@ test "on any screen, the desk and the sliders are in view together, and then the
   expect is_in_view(tab, ".desk-top", height) and tab.is_visible("Blue to flick")
 }
 
-fn are_apart(a: BoundingBox, b: BoundingBox) -> Bool {
-  a.x + a.width <= b.x or b.x + b.width <= a.x or a.y + a.height <= b.y or b.y + b.height <= a.y
-}
-
 fn expect_clear_news(tab: BrowserTab, lines: [Text], width: Int, height: Int) {
   expect news(tab) == lines and is_in_view(tab, ".news > *", height)
   for line in tab.bounding_boxes(css(".news > *")) {
     expect 0.0 <= line.x and line.x + line.width <= F64(width)
     expect tab.bounding_boxes(css(".masthead > *, .desk-top, .notebook"))
-      .all(other => are_apart(line, other))
+      .all(other => not line.overlaps(other))
   }
 
   expect not tab.overflows_horizontally(css("html"))
@@ -115,9 +111,7 @@ test "with no room for the sliders too, a drag on the desk leaves the desk in vi
   tab = if is_placing { two_friends_placing() } else { two_friends() }
   tab.resize(320, 240)
   if not is_placing { tab.click("Red HB") }
-  tab.finger_down(role(:img, "The desk"), 0.0, 0.0)
-  tab.finger_move(role(:img, "The desk"), 0.0, 100.0)
-  tab.finger_up()
+  drag_along(tab, :finger, [(0.0, 0.0), (0.0, 100.0)])
   expect is_in_view(tab, ".desk-top", 240) and not is_in_view(tab, ".controls button", 240)
 }
 
