@@ -1,7 +1,7 @@
-import json
 import test_tabs { BrowserTab, becomes_true, css, open_blank_tab, open_tab, wait }
 import ./helpers {
   drag_along, flick, is_in_view, lengths, news, scene, start_duel, throw_duel, two_friends,
+  written_save,
 }
 
 with test_tabs
@@ -158,21 +158,8 @@ test "the keyboard can put the result aside and bring it back, and the next duel
 
 // Red 2H and Blue 2B at strength 40, and then the HBs in turn at strength 1.
 fn all_but_the_last_flick() -> Text {
-  var flicks: List<(Int, Int, Int)> = [(2, 340, 40), (3, 200, 40)]
-  for turn in 0..21 {
-    flicks.push(if turn % 2 == 0 { (1, 0, 1) } else { (4, 180, 1) })
-  }
-
-  written = flicks.map(
-    ((pencil, heading, strength)) => json.fill(
-      `{"pencil":?,"spot":0,"heading":?,"strength":?}`,
-      pencil,
-      heading,
-      strength,
-    )
-  )
-  setup = `{"layout":"maths","computer":null,"first":"red"}`
-  "\{\"setup\":{setup},\"flicks\":[{written.join(",")}],\"flat_count\":0}"
+  nudges = List.filled_by(21, turn => if turn % 2 == 0 { (1, 0, 0, 1) } else { (4, 0, 180, 1) })
+  written_save(:latest, [(2, 0, 340, 40), (3, 0, 200, 40)] + nudges)
 }
 
 fn scroll_until_in_view(tab: BrowserTab, selector: Str, height: Int) {

@@ -1,17 +1,7 @@
-import json
-import test_tabs { BrowserTab, becomes_true, css, open_tab, wait }
-import ./helpers { held_placement, lengths, news, placement_of, start_duel }
+import test_tabs { becomes_true, css, wait }
+import ./helpers { held_placement, lengths, news, placement_of, start_duel, unplaced }
 
 with test_tabs
-
-// A saved duel on Wet lunch, with no pencil down.
-fn unplaced(computer: Str, first: Str) -> BrowserTab {
-  tab = open_tab("/")
-  setup = json.fill(`{"layout":"lunch","computer":?,"first":?,"opening":"own"}`, computer, first)
-  tab.store(:local, "duel", "\{\"setup\":{setup},\"flicks\":[]}")
-  tab.reload()
-  tab
-}
 
 test "the desk begins with its clutter, the opener's zone, and its 2B in hand at the usual place" {
   tab = unplaced("prefect", "red")

@@ -1,4 +1,5 @@
 // What the page tests share.
+import json
 import test_tabs { BrowserTab, becomes_true, css, open_tab, role, wait }
 
 // Points in this are in millimeters from the desk's middle, right and down the screen.
@@ -57,6 +58,7 @@ pub fn lengths(tab: BrowserTab) -> Text { tab.texts(css(".member .length")).join
 pub fn news(tab: BrowserTab) -> List<Text> { tab.texts(css(".news > *")) }
 pub fn readings(tab: BrowserTab) -> List<Text> { tab.texts(css(".reading")) }
 
+pub fn opponents(tab: BrowserTab) -> List<Text> { tab.texts(css(".team h2 span")) }
 pub fn is_unplayed(tab: BrowserTab) -> Bool { tab.is_visible("24 flicks until the bell") }
 
 pub fn held_placement(tab: BrowserTab) -> Text {
@@ -73,6 +75,8 @@ pub fn scene(tab: BrowserTab) -> List<Text> {
 
   shown
 }
+
+pub fn first_visit() -> List<Text> { scene(open_tab("/", browser: "another")) }
 
 pub fn is_in_view(tab: BrowserTab, selector: Str, height: Int) -> Bool {
   tab.bounding_boxes(css(selector))
@@ -129,4 +133,62 @@ pub fn put_at(tab: BrowserTab, forward: Int, across: Int, turn: Int) {
 
 pub fn put_usually(tab: BrowserTab, count: Int) {
   for _ in 0..count { put(tab) }
+}
+
+// The forms in which the page has saved a duel, oldest first.
+pub type SaveForm = before_placing | before_prices_by_grade | latest
+
+// A saved duel, with no pencil put down by hand. Each flick is a pencil, a spot, a heading and a
+// strength. The forms are written out, so that they can't follow a change to the code that saves.
+pub fn written_save(
+  form: SaveForm,
+  flicks: [(Int, Int, Int, Int)],
+  layout: Str = "maths",
+  computer: Str? = none,
+  first: Str = "red",
+  opening: Str = "usual",
+) -> Text {
+  require form != :before_placing or opening == "usual"
+
+  setup = if form == :before_placing {
+    json.fill_raw(`{"layout":?,"computer":?,"first":?}`, layout, computer, first)
+  } else {
+    json.fill_raw(
+      `{"layout":?,"computer":?,"first":?,"opening":?}`,
+      layout,
+      computer,
+      first,
+      opening,
+    )
+  }
+
+  written = flicks.map(
+    ((pencil, spot, heading, strength)) => json.fill_raw(
+      `{"pencil":?,"spot":?,"heading":?,"strength":?}`,
+      pencil,
+      spot,
+      heading,
+      strength,
+    )
+  )
+  match form {
+    :before_placing => json.fill(`{"setup":?,"flicks":?}`, setup, written)
+    :before_prices_by_grade => json.fill(`{"setup":?,"places":[],"flicks":?}`, setup, written)
+    :latest => json.fill(`{"setup":?,"places":[],"flicks":?,"flat_count":0}`, setup, written)
+  }
+}
+
+pub fn load(tab: BrowserTab, save: Str) {
+  tab.store(:local, "duel", save)
+  tab.reload()
+}
+
+// A duel on Wet lunch with Place your own, before any pencil is down.
+pub fn unplaced(computer: Str, first: Str) -> BrowserTab {
+  tab = open_tab("/")
+  load(
+    tab,
+    written_save(:latest, [], layout: "lunch", computer: computer, first: first, opening: "own"),
+  )
+  tab
 }

@@ -1,12 +1,12 @@
 import test_tabs { becomes_true, css, open_tab, wait }
-import ./helpers { flick, lengths, news, start_duel, two_friends, wait_for_rest }
+import ./helpers { flick, lengths, news, opponents, start_duel, two_friends, wait_for_rest }
 
 with test_tabs
 
 test "the computer shows its trials and its price, pays that, and hands the turn back" {
   tab = open_tab("/")
   start_duel(tab, "Classmate")
-  expect tab.texts(css(".team h2 span")) == ["Red: you", "Blue: Classmate"]
+  expect opponents(tab) == ["Red: you", "Blue: Classmate"]
   flick(tab, "Red 2B", 30)
   expect news(tab)[0] == "Blue is thinking"
   expect tab.is_disabled("Blue HB") and tab.is_disabled("Red HB")

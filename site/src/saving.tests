@@ -1,14 +1,11 @@
 import test_tabs { BrowserTab, becomes_true, css, open_tab, wait }
 import ./helpers {
-  flick, hold_at, launch, lengths, news, placement_of, put, put_at, put_usually, scene, start_duel,
-  throw_duel, two_friends, two_friends_placing, wait_for_rest,
+  first_visit, flick, hold_at, launch, lengths, load, news, opponents, placement_of, put, put_at,
+  put_usually, scene, start_duel, throw_duel, two_friends, two_friends_placing, wait_for_rest,
+  written_save,
 }
 
 with test_tabs
-
-fn opponents(tab: BrowserTab) -> List<Text> { tab.texts(css(".team h2 span")) }
-
-fn first_visit() -> List<Text> { scene(open_tab("/", browser: "another")) }
 
 test "a flick that's sliding at a reload ends just as it would have" {
   (undisturbed, tab) = (two_friends(), two_friends())
@@ -88,9 +85,8 @@ test "the page opens as on a first visit if what's saved can't be read, or break
   tab = two_friends()
   flick(tab, "Red HB", 40)
   saved = tab.stored(:local, "duel") else panic("nothing is saved")
-  tab.store(
-    :local,
-    "duel",
+  load(
+    tab,
     each(
       "\{oops",
       "\{}",
@@ -101,7 +97,6 @@ test "the page opens as on a first visit if what's saved can't be read, or break
       saved.replace(`"pencil":1`, `"pencil":4`),
     ),
   )
-  tab.reload()
   expect opponents(tab) == ["Red: you", "Blue: Daydreamer"] and news(tab)[0] == "Red to flick"
   expect scene(tab) == first_visit() and tab.count(css(".hint")) == 1
   flick(tab, "Red HB", 60)
@@ -157,18 +152,8 @@ test "a duel that was saved by an earlier visit is found exactly where it was le
   flicks = [
     (5, 22, 152, 79), (0, 0, 35, 83), (3, 12, 199, 68), (2, 51, 329, 45),
     (4, 29, 183, 63), (0, 16, 20, 90), (3, -65, 265, 95), (2, -42, 337, 61),
-  ].map(
-    ((pencil, spot, heading, strength)) => json.fill(
-      `{"pencil":?,"spot":?,"heading":?,"strength":?}`,
-      pencil,
-      spot,
-      heading,
-      strength,
-    )
-  )
-  setup = `{"layout":"art","computer":null,"first":"blue"}`
-  tab.store(:local, "duel", "\{\"setup\":{setup},\"flicks\":[{flicks.join(",")}]}")
-  tab.reload()
+  ]
+  load(tab, written_save(:before_placing, flicks, layout: "art", first: "blue"))
   expect lengths(tab) == "91 mm, 150 mm, 132 mm, 97 mm, 136 mm, 126 mm"
   expect news(tab) == ["Blue to flick", "Red 2H paid 13 mm."]
   for (name, place) in [
@@ -250,19 +235,13 @@ test "a save with a forbidden place, or a flick before all six are down, opens a
     (`"opening":"own"`, `"opening":"usual"`),
     (last_two, ""),
   )
-  tab.store(:local, "duel", saved.replace(was, damaged))
-  tab.reload()
+  load(tab, saved.replace(was, damaged))
   expect scene(tab) == first_visit() and tab.count(css(".hint")) == 1
 }
 
 test "a duel that was saved before there was placing comes back, with the usual places" {
   tab = open_tab("/")
-  tab.store(
-    :local,
-    "duel",
-    `{"setup":{"layout":"art","computer":null,"first":"red"},"flicks":[{"pencil":1,"spot":0,"heading":180,"strength":60}]}`,
-  )
-  tab.reload()
+  load(tab, written_save(:before_placing, [(1, 0, 180, 60)], layout: "art"))
   expect opponents(tab) == ["Red", "Blue"] and news(tab)[0] == "Blue to flick"
   expect lengths(tab) == "150 mm, fell, 150 mm, 150 mm, 150 mm, 150 mm"
   expect tab.is_visible("23 flicks until the bell")
@@ -283,16 +262,14 @@ test "two tabs each place their own pencils, and a reload never mixes them" {
 }
 
 // These flicks, and what the tests expect of them, are as the page gave them at the flat price.
-fn saved_at_flat_price(flicks: Str) -> BrowserTab {
+fn saved_at_flat_price(flicks: [(Int, Int, Int, Int)]) -> BrowserTab {
   tab = two_friends()
-  setup = `{"layout":"maths","computer":null,"first":"red","opening":"usual"}`
-  tab.store(:local, "duel", "\{\"setup\":{setup},\"places\":[],\"flicks\":[{flicks}]}")
-  tab.reload()
+  load(tab, written_save(:before_prices_by_grade, flicks))
   tab
 }
 
 test "a pencil that was knocked off at the flat price stays off, and new flicks pay by grade" {
-  tab = saved_at_flat_price(`{"pencil":0,"spot":0,"heading":30,"strength":100}`)
+  tab = saved_at_flat_price([(0, 0, 30, 100)])
   expect news(tab) == ["Blue to flick", "Red 2B paid 40 mm. Blue HB fell off!"]
   expect placement_of(tab, "Red 2B") == "translate(256.3 -58.2) rotate(82.1)"
   for (name, paid) in [("Blue 2H", 3), ("Red 2B", 5)] {
@@ -307,16 +284,14 @@ test "a pencil that was knocked off at the flat price stays off, and new flicks 
 }
 
 test "at the flat price, a saved 2B can have paid for more, and a 2H gets no length back" {
-  tab = saved_at_flat_price(
-    [
-      `{"pencil":0,"spot":100,"heading":20,"strength":100}`,
-      `{"pencil":5,"spot":0,"heading":161,"strength":40}`,
-      `{"pencil":0,"spot":100,"heading":336,"strength":100}`,
-      `{"pencil":5,"spot":0,"heading":57,"strength":40}`,
-      `{"pencil":0,"spot":100,"heading":241,"strength":100}`,
-      `{"pencil":5,"spot":0,"heading":61,"strength":40}`,
-    ].join(",")
-  )
+  tab = saved_at_flat_price([
+    (0, 100, 20, 100),
+    (5, 0, 161, 40),
+    (0, 100, 336, 100),
+    (5, 0, 57, 40),
+    (0, 100, 241, 100),
+    (5, 0, 61, 40),
+  ])
   expect lengths(tab) == "30 mm, 150 mm, 150 mm, 150 mm, 150 mm, 138 mm"
   expect placement_of(tab, "Blue 2H") == "translate(155.7 -11.1) rotate(103.6)"
 
