@@ -43,7 +43,7 @@ test "length doesn't come back from hiding the tab, losing the focus, resizing o
   }
 }
 
-test "nor does anything else change, even once another tab has saved a different duel" {
+test "no disturbance changes a duel, even once another tab has saved a different one" {
   tab = two_friends()
   flick(tab, "Red HB", 60, swerve: -180)
   flick(tab, "Blue HB", 40)
@@ -54,7 +54,7 @@ test "nor does anything else change, even once another tab has saved a different
   expect_unshaken(tab)
 }
 
-test "nor does a duel against the computer, or one that has been brought back and played on" {
+test "no disturbance changes a duel against the computer that's been brought back and played on" {
   set_time_limit(120s)
   tab = two_friends()
   start_duel(tab, "Daydreamer")
@@ -68,7 +68,7 @@ test "nor does a duel against the computer, or one that has been brought back an
   expect_unshaken(tab)
 }
 
-test "nor do the pencils that have been put down, while others are waiting" {
+test "no disturbance moves the pencils that have been put down, while others are waiting" {
   tab = two_friends_placing()
   for across in [0, 50, 100] { put_at(tab, 60, across, 45) }
   expect news(tab)[0] == "Blue to place HB"

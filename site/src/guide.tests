@@ -152,7 +152,7 @@ test "the price tag is clear of the dot and the marker, for any flick from anywh
   expect_clear_tag(lying(x, y, degrees), aimed, camera)
 }
 
-test "it's clear of them at the edges and corners too, where the picture hems it in" {
+test "the price tag is clear of the dot and the marker where the picture's edges hem it in" {
   (camera, x, y) = (each(Camera.wide, Camera.upright), each(-320, 0, 300), each(-210, 0, 190))
   for degrees in 0..360 by 15 {
     for heading in 0..360 by 15 {

@@ -1,5 +1,5 @@
 import random
-import test_tabs { BrowserTab, css, open_tab, wait }
+import test_tabs { BrowserTab, css, wait }
 import ./helpers {
   desk, drag_along, flick, held_placement, hold_at, is_in_view, lengths, news, placement_of, put,
   put_at, put_usually, readings, scene, start_duel, throw_duel, two_friends, two_friends_placing,
@@ -116,22 +116,6 @@ test "a rematch places afresh, with the other side placing and flicking first" {
   expect news(tab)[0] == "Blue to flick"
 }
 
-test "New duel starts on the present duel's choice, and the pencil in hand at its usual place" {
-  tab = open_tab("/")
-  tab.click("New duel")
-  expect tab.is_checked("Usual places")
-  tab.click("Place your own")
-  tab.click("Start")
-  hold_at(tab, 10, 20, 30)
-  tab.click("New duel")
-  expect tab.is_checked("Place your own")
-  tab.click("Cancel")
-  expect readings(tab) == ["10 mm", "20 mm right", "30° right"]
-  tab.click("New duel")
-  tab.click("Start")
-  expect readings(tab) == ["115 mm", "138 mm left", "18° left"]
-}
-
 test "pencils can be placed from the keyboard, where only the button puts one down" {
   tab = two_friends_placing()
   tab.press_in("Forward", "home")
@@ -206,14 +190,6 @@ test "on any screen, a slider leaves the desk, what's in the way and Put down in
   expect is_in_view(tab, ".stage, #place > *", height)
   expect not tab.overflows_horizontally(css("html"))
     and not tab.overflows_horizontally(css(".notebook"))
-}
-
-test "on a 375 by 667 phone, all of New duel is in view" {
-  tab = open_tab("/")
-  tab.resize(375, 667)
-  tab.click("New duel")
-  dialog = tab.bounding_box(css("dialog"))
-  expect is_in_view(tab, "dialog button", (dialog.y + dialog.height).to_int_clamped(0, 667))
 }
 
 fn place_of(tab: BrowserTab) -> Text {

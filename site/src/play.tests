@@ -1,5 +1,9 @@
+// The computer's turn, as it flicks and as it places.
 import test_tabs { becomes_true, css, open_tab, wait }
-import ./helpers { flick, lengths, news, opponents, start_duel, two_friends, wait_for_rest }
+import ./helpers {
+  flick, held_placement, lengths, news, opponents, placement_of, start_duel, two_friends, unplaced,
+  wait_for_rest,
+}
 
 with test_tabs
 
@@ -45,22 +49,68 @@ test "a new duel drops whatever the computer was in the middle of" {
   expect tab.count(css(".trial, .tag")) == 0 and tab.count(css("[data-piece=apple]")) == 2
 }
 
-test "a flick that's half set up outlasts Cancel, but not a new duel" {
-  tab = open_tab("/")
-  tab.click("Red HB")
-  tab.click("New duel")
-  tab.click("A friend")
-  tab.click("Cancel")
-  expect tab.is_visible("Flick") and tab.is_visible("Blue: Daydreamer")
-  start_duel(tab, "A friend")
-  expect not tab.is_visible("Flick")
+test "the computer tries its level's number of places, and puts one pencil down within 3 s" {
+  (level, promised) = each(("daydreamer", 4), ("classmate", 20), ("prefect", 200))
+  tab = unplaced(level, "blue")
+  tab.set_frame_rate(2)
+  expect news(tab) == ["Blue is thinking", "It’s finding a place for its 2B."]
+  expect tab.count(css(".tried")) == promised and tab.attribute(css(".zone"), "x") == "100"
+  wait(1s)
+  intended = held_placement(tab)
+  expect becomes_true(2s, () => news(tab)[0] == "Red to place 2B")
+  wait(10s)
+  expect lengths(tab) == "waiting, waiting, waiting, 150 mm, waiting, waiting"
+  expect placement_of(tab, "Blue 2B") == intended and tab.count(css(".tried")) == 0
 }
 
-test "sharpening leaves shavings, a knock flashes, and a new duel has a clean desk" {
-  tab = open_tab("/")
-  flick(tab, "Red HB", 60)
-  expect tab.count(css(".shaving")) == 3 and tab.count(css(".flash")) == 1
-  start_duel(tab, "A friend")
-  flick(tab, "Red HB", 30)
-  expect tab.count(css(".shaving, .flash")) == 0
+test "the computer's places vary from duel to duel" {
+  var seen = Set<Text>()
+  for _ in 0..3 {
+    tab = unplaced("prefect", "blue")
+    wait(3s)
+    seen.add(placement_of(tab, "Blue 2B"))
+  }
+
+  expect seen.size == 3
+}
+
+test "a new duel drops the place that the computer was choosing" {
+  tab = unplaced("prefect", "blue")
+  wait(each(100ms, 1s))
+  start_duel(tab, "Prefect")
+  wait(5s)
+  expect news(tab)[0] == "Red to flick" and tab.count(css(".tried, .zone, .in-hand")) == 0
+}
+
+test "against the computer, the opener places first and then flicks first" {
+  set_time_limit(120s)
+  first = each("red", "blue")
+  tab = unplaced("classmate", first)
+  for grade in ["2B", "HB", "2H"] {
+    expect becomes_true(3s, () => news(tab)[0] == "Red to place {grade}")
+    expect tab.count(css(".blue .waiting")) + Int(first == "blue")
+      == tab.count(css(".red .waiting"))
+    tab.press_in("Put down", "enter")
+  }
+
+  expect becomes_true(10s, () => news(tab)[0] == "Red to flick")
+  expect tab.is_visible("{if first == "red" { 24 } else { 23 }} flicks until the bell")
+}
+
+test "after the computer has placed, Tab leads back to the controls" {
+  tab = unplaced("classmate", "red")
+  tab.press_in("Put down", "enter")
+  wait(3s)
+  tab.press("tab")
+  expect tab.is_focused("Forward")
+}
+
+test "the notebook says how to move the pencil only on a person's turn" {
+  tab = unplaced("prefect", "red")
+  (notebook, hint) = (css(".notebook"), "Drag the pencil or tap the desk")
+  expect tab.has_text(notebook, hint)
+  tab.click("Put down")
+  expect tab.is_visible("The computer is placing its pencil.") and not tab.has_text(notebook, hint)
+  wait(3s)
+  expect news(tab)[0] == "Red to place HB" and tab.has_text(notebook, hint)
 }

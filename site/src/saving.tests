@@ -1,8 +1,8 @@
+// Saving and reloading. See also old_saves.tests and going_back.tests.
 import test_tabs { BrowserTab, becomes_true, css, open_tab, wait }
 import ./helpers {
   first_visit, flick, hold_at, launch, lengths, load, news, opponents, placement_of, put, put_at,
   put_usually, scene, start_duel, throw_duel, two_friends, two_friends_placing, wait_for_rest,
-  written_save,
 }
 
 with test_tabs
@@ -144,26 +144,6 @@ test "two tabs each play their own duel, and a reload brings back the one that w
   }
 }
 
-// A saved duel is played over from its flicks. So if this fails after a change to the physics, the
-// prices or a desk, that change would alter the duels that people have saved. This one is from
-// before the grade set the price.
-test "a duel that was saved by an earlier visit is found exactly where it was left" {
-  tab = open_tab("/")
-  flicks = [
-    (5, 22, 152, 79), (0, 0, 35, 83), (3, 12, 199, 68), (2, 51, 329, 45),
-    (4, 29, 183, 63), (0, 16, 20, 90), (3, -65, 265, 95), (2, -42, 337, 61),
-  ]
-  load(tab, written_save(:before_placing, flicks, layout: "art", first: "blue"))
-  expect lengths(tab) == "91 mm, 150 mm, 132 mm, 97 mm, 136 mm, 126 mm"
-  expect news(tab) == ["Blue to flick", "Red 2H paid 13 mm."]
-  for (name, place) in [
-    ("Red 2B", "-18.4 37.9"), ("Red HB", "-171.9 49.7"), ("Red 2H", "-125.9 -7.5"),
-    ("Blue 2B", "107.7 20.9"), ("Blue HB", "201.1 1.2"), ("Blue 2H", "150.5 -22.4"),
-  ] {
-    expect placement_of(tab, name).starts_with("translate({place})")
-  }
-}
-
 test "a fallen pencil doesn't come back to fall again when the page opens" {
   tab = two_friends()
   standing = tab.bounding_box(css("[data-piece='Red HB']"))
@@ -239,16 +219,6 @@ test "a save with a forbidden place, or a flick before all six are down, opens a
   expect scene(tab) == first_visit() and tab.count(css(".hint")) == 1
 }
 
-test "a duel that was saved before there was placing comes back, with the usual places" {
-  tab = open_tab("/")
-  load(tab, written_save(:before_placing, [(1, 0, 180, 60)], layout: "art"))
-  expect opponents(tab) == ["Red", "Blue"] and news(tab)[0] == "Blue to flick"
-  expect lengths(tab) == "150 mm, fell, 150 mm, 150 mm, 150 mm, 150 mm"
-  expect tab.is_visible("23 flicks until the bell")
-  tab.click("New duel")
-  expect tab.is_checked("Art") and tab.is_checked("Usual places")
-}
-
 test "two tabs each place their own pencils, and a reload never mixes them" {
   first = two_friends_placing()
   put_at(first, 10, 0, 0)
@@ -259,134 +229,4 @@ test "two tabs each place their own pencils, and a reload never mixes them" {
   expect news(first)[0] == "Blue to place HB" and news(second)[0] == "Red to place HB"
   first.reload()
   expect scene(first) == scene(second)
-}
-
-// These flicks, and what the tests expect of them, are as the page gave them at the flat price.
-fn saved_at_flat_price(flicks: [(Int, Int, Int, Int)]) -> BrowserTab {
-  tab = two_friends()
-  load(tab, written_save(:before_prices_by_grade, flicks))
-  tab
-}
-
-test "a pencil that was knocked off at the flat price stays off, and new flicks pay by grade" {
-  tab = saved_at_flat_price([(0, 0, 30, 100)])
-  expect news(tab) == ["Blue to flick", "Red 2B paid 40 mm. Blue HB fell off!"]
-  expect placement_of(tab, "Red 2B") == "translate(256.3 -58.2) rotate(82.1)"
-  for (name, paid) in [("Blue 2H", 3), ("Red 2B", 5)] {
-    flick(tab, name, 40)
-    expect news(tab)[1] == "{name} paid {paid} mm."
-    played = scene(tab)
-    tab.reload()
-    expect scene(tab) == played
-  }
-
-  expect lengths(tab) == "105 mm, 150 mm, 150 mm, 150 mm, fell, 147 mm"
-}
-
-test "at the flat price, a saved 2B can have paid for more, and a 2H gets no length back" {
-  tab = saved_at_flat_price([
-    (0, 100, 20, 100),
-    (5, 0, 161, 40),
-    (0, 100, 336, 100),
-    (5, 0, 57, 40),
-    (0, 100, 241, 100),
-    (5, 0, 61, 40),
-  ])
-  expect lengths(tab) == "30 mm, 150 mm, 150 mm, 150 mm, 150 mm, 138 mm"
-  expect placement_of(tab, "Blue 2H") == "translate(155.7 -11.1) rotate(103.6)"
-
-  // The next duel has nothing of the flat price.
-  start_duel(tab, "A friend")
-  flick(tab, "Red 2B", 40)
-  tab.reload()
-  expect lengths(tab) == "145 mm, 150 mm, 150 mm, 150 mm, 150 mm, 150 mm"
-}
-
-// A page test has no frozen pages, so these only tell the page that it's been left or woken. Its
-// timers go on running meanwhile, which is the worst that a browser could do.
-fn leave(tab: BrowserTab) { tab.fire_event(css("main"), "pagehide") }
-fn come_back(tab: BrowserTab) { tab.fire_event(css("main"), "pageshow") }
-
-type Doing = flicking | placing
-type Timing = before_leaving | while_away
-
-// The computer's turn comes next.
-fn after_reds_move(doing: Doing) -> BrowserTab {
-  tab = two_friends()
-  tab.set_frame_rate(10)
-  match doing {
-    :flicking => {
-      start_duel(tab, "Daydreamer")
-      launch(tab, "Red HB", 10)
-    }
-    :placing => {
-      start_duel(tab, "Daydreamer", opening: "Place your own")
-      tab.click("Put down")
-    }
-  }
-
-  tab
-}
-
-// The pauses end in each part of the computer's turn, and in the person's next.
-fn each_pause() -> Duration { each(0s, 400ms, 1s, 1500ms, 2200ms, 5s) }
-
-test "whenever a page is left, it plays and saves nothing, and Back finds the newer duel" {
-  set_time_limit(120s)
-  (doing, timing) = (each(Doing.all), each(Timing.all))
-  tab = after_reds_move(doing)
-  wait(each_pause())
-  if timing == :while_away { leave(tab) }
-  later = open_tab("/")
-  start_duel(later, "A friend", desk: "Art")
-  (newer, saved) = (scene(later), later.stored(:local, "duel"))
-  if timing == :before_leaving { leave(tab) }
-  as_left = scene(tab)
-  wait(10s)
-  expect scene(tab) == as_left and tab.stored(:local, "duel") == saved
-  come_back(tab)
-  wait(10s)
-  expect scene(tab) == newer and tab.stored(:local, "duel") == saved
-}
-
-test "if nothing newer has been saved, or nothing can be, the computer plays its turn after Back" {
-  set_time_limit(120s)
-  doing = each(Doing.all)
-  tab = after_reds_move(doing)
-  tab.set_storage_full(each(false, true))
-  wait(each_pause())
-  leave(tab)
-  wait(10s)
-  come_back(tab)
-  wait(10s)
-  expect match doing {
-    :flicking => news(tab)[0] == "Red to flick" and tab.is_visible("22 flicks until the bell")
-    :placing => news(tab)[0] == "Red to place HB"
-  }
-}
-
-test "Back keeps a flick that's lined up, even once another tab has failed to save" {
-  tab = two_friends()
-  flick(tab, "Red HB", 40)
-  if each(false, true) {
-    tab.set_storage_full(true)
-    flick(open_tab("/"), "Blue 2B", 40)
-    expect tab.stored(:local, "duel") is none
-  }
-
-  tab.click("Blue HB")
-  played = scene(tab)
-  leave(tab)
-  come_back(tab)
-  expect scene(tab) == played and tab.is_visible("Flick")
-}
-
-test "Back takes no flick back if a later visit has played on, and failed to save" {
-  tab = two_friends()
-  flick(tab, "Red HB", 40)
-  leave(tab)
-  tab.set_storage_full(true)
-  flick(open_tab("/"), "Blue 2B", 40)
-  come_back(tab)
-  expect scene(tab) == first_visit()
 }

@@ -31,7 +31,7 @@ test "pencils that are in line on a slant don't overlap unless they meet" (side:
   expect is_overlapping(at(side, 0, 0, 45), at(side, 106, 106, 45))
 }
 
-test "it agrees with the ruler about any place, beside another pencil and each desk's clutter" (
+test "overlaps agree with the ruler's at any place, beside a pencil and each desk's clutter" (
   layout: Layout,
   side: Side,
   seed: Int,

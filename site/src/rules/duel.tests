@@ -171,7 +171,10 @@ test "every flick ends within four seconds, with nothing overlapping and nothing
   }
 }
 
-test "the same holds where the pencils are crowded together" (layout: Layout, seed: Int) {
+test "a flick among crowded pencils ends in time, with nothing overlapping" (
+  layout: Layout,
+  seed: Int,
+) {
   var rng = random.new(seed)
 
   // On Wet lunch, this is between the pencil case and an apple, where a pencil can jam.
@@ -190,7 +193,9 @@ test "the same holds where the pencils are crowded together" (layout: Layout, se
   }
 }
 
-test "the same holds for a pencil that's wedged at both ends" (seed: Int) {
+test "a flick of a pencil that's wedged at both ends finishes in time, with nothing overlapping" (
+  seed: Int,
+) {
   var rng = random.new(seed)
   for _ in 0..5 {
     var duel = wedged(edit rng)

@@ -42,7 +42,7 @@ fn lying(x: F64, y: F64, angle: F64) -> Body {
   Pencil { side: :red, grade: :soft, motion: Motion { center: Vector { x, y }, angle } }.body()
 }
 
-test "it measures pencils that lie apart, side by side, end on and across each other" {
+test "the ruler measures pencils that lie apart, side by side, end on and across each other" {
   level = lying(0.0, 0.0, 0.0)
   expect overlap(level, lying(0.0, 12.0, 0.0)) == 0.0
   expect overlap(level, lying(100.0, 8.0, 0.0)).is_near(3.0, 1e-4)
