@@ -25,6 +25,23 @@ test "the pull is demonstrated until the first flick" {
   expect tab.count(css(".hint")) == 0
 }
 
+test "the demonstration outlasts a reload, makes way for a picked pencil, and ends with New duel" {
+  tab = open_tab("/")
+  hint = css(".hint text")
+  expect tab.texts(hint) == ["Pull back,", "then let go"]
+  tab.reload()
+  expect tab.texts(hint) == ["Pull back,", "then let go"]
+  tab.click("Red HB")
+  expect tab.count(hint) == 0
+  tab.press("escape")
+  expect tab.texts(hint) == ["Pull back,", "then let go"]
+  tab.click("New duel")
+  tab.click("Start")
+  expect tab.count(hint) == 0
+  tab.reload()
+  expect tab.count(hint) == 0
+}
+
 test "clicking and typing at random breaks nothing" {
   set_time_limit(120s)
   open_tab("/").run_random_steps(60)

@@ -1,7 +1,7 @@
 import test_tabs { BrowserTab, becomes_true, css, open_blank_tab, open_tab, wait }
 import ./helpers {
-  drag_along, flick, is_in_view, lengths, news, scene, start_duel, throw_duel, two_friends,
-  written_save,
+  drag_along, flick, is_in_view, is_unplayed, lengths, news, scene, start_duel, throw_duel,
+  two_friends, written_save,
 }
 
 with test_tabs
@@ -45,6 +45,9 @@ test "the same flick costs a 2H less than a 2B, which can settle the duel" {
     == ["Red wins!", "The bell rang at 3 each, so it went to length: 447 mm against 445 mm."]
   expect tab.texts(css(".photo .name"))[4..] == ["Red 2H", "Blue 2B"]
   expect tab.texts(css(".photo .height"))[4..] == ["147 mm", "145 mm"]
+  expect tab.name_of(css(".photo > svg"))
+    == "Survivors: Red 2B, 150 mm; Red HB, 150 mm; "
+      + "Blue HB, 150 mm; Blue 2H, 150 mm; Red 2H, 147 mm; Blue 2B, 145 mm"
 }
 
 test "at the bell the side with more pencils wins" {
@@ -80,6 +83,33 @@ test "a side with no pencils has lost, and a rematch has new ones and the other 
   expect news(tab)[0] == "Blue to flick" and tab.count(css(".photo, .fallen")) == 0
   expect tab.count(css("[data-piece=apple]")) == 2
   expect lengths(tab) == "150 mm, 150 mm, 150 mm, 150 mm, 150 mm, 150 mm"
+}
+
+// A rematch that Blue has opened with one flick.
+fn opened_by_blue() -> BrowserTab {
+  tab = two_friends()
+  throw_duel(tab)
+  wait(2s)
+  tab.click("Rematch, with Blue first")
+  expect news(tab)[0] == "Blue to flick"
+  flick(tab, "Blue HB", 1)
+  tab
+}
+
+test "after a duel that Blue opened, the rematch has Red first" {
+  tab = opened_by_blue()
+  throw_duel(tab)
+  wait(2s)
+  tab.click("Rematch, with Red first")
+  expect news(tab)[0] == "Red to flick" and is_unplayed(tab)
+}
+
+test "in the middle of a duel that Blue opened, New duel has Red first" {
+  tab = opened_by_blue()
+  flick(tab, "Red HB", 1)
+  tab.click("New duel")
+  tab.click("Start")
+  expect news(tab)[0] == "Red to flick" and is_unplayed(tab)
 }
 
 test "the computer plays a duel to its end, and opens the rematch" {

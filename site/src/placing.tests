@@ -71,6 +71,21 @@ test "on Art, a bottle cap blocks the same place for each side" {
   }
 }
 
+test "an eraser, a glue stick or an apple that's in the way is named" {
+  tab = two_friends()
+  start_duel(tab, "A friend", desk: "Art", opening: "Place your own")
+  for (across, obstacle) in [(135, "an eraser"), (-130, "a glue stick")] {
+    hold_at(tab, 220, across, 0)
+    expect_blocked(tab, obstacle)
+  }
+
+  hold_at(tab, 220, 0, 0)
+  expect tab.texts(css("#obstacle")).join("") == "" and tab.count(css(".blocked")) == 0
+  start_duel(tab, "A friend", desk: "Wet lunch", opening: "Place your own")
+  hold_at(tab, 220, 168, 0)
+  expect_blocked(tab, "an apple")
+}
+
 test "a pencil can't cross another or lie on it, but can lie along it" {
   tab = two_friends_placing()
   put_at(tab, 100, 0, 0)
