@@ -3,6 +3,7 @@ import ./play
 import ./rules/aim
 import ./rules/duel { Flick, PencilId }
 import ./rules/vector { Vector }
+import ./scrolling
 
 // A pull counts from at least this many millimeters out, so that a tap, or a pull that's taken
 // back, flicks nothing.
@@ -70,17 +71,7 @@ pub fn shoot() {
   flick = @draft else return
   cancel()
   play.flick_by_hand(flick)
-
-  // In a small window, the sliders have pushed these off the screen. An upright window keeps the
-  // sliders in view, in place of the news.
-  if Window.matches_media("(orientation: landscape)") { Window.scroll_into_view("news") }
-  Window.scroll_into_view("desk")
-}
-
-// On a tall screen the notebook is below the desk, and a player has to see both to aim.
-pub fn show_desk_and_sliders() {
-  Window.scroll_into_view("stage")
-  Window.scroll_into_view("controls")
+  scrolling.after_flick()
 }
 
 // A picked pencil can be aimed from anywhere, since one at the screen's edge has no room for a
@@ -130,14 +121,7 @@ pub fn let_go(pointer: Int) {
   if held.pointer != pointer { return }
   @grip = none
   if not held.is_pulled { return }
-  if held.is_on_pencil {
-    shoot()
-  } else {
-    show_desk_and_sliders()
-
-    // If there isn't room for both, the one that's in use stays.
-    Window.scroll_into_view("desk")
-  }
+  if held.is_on_pencil { shoot() } else { scrolling.after_aim_on_desk() }
 }
 
 pub fn interrupt() {

@@ -9,6 +9,11 @@ pub table Camera | width: F64 | height: F64 | degrees: Int {
   upright        | 510.0      | 740.0       | -90
 }
 
+// style.css sets the picture's height by the same query.
+pub fn fitting_camera() -> Camera {
+  if Window.matches_media("(orientation: portrait)") { :upright } else { :wide }
+}
+
 pub fn Camera.view_box(self) -> Text { "{-@width / 2.0} {-@height / 2.0} {@width} {@height}" }
 
 // The point on the desk that's under the pointer, for an event on the whole picture.

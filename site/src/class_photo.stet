@@ -5,6 +5,7 @@ import ./rules/game { Setup }
 import ./rules/pencil as pencil_rules { Pencil }
 import ./rules/sharpening { new_length }
 import ./rules/standings
+import ./scrolling
 import ./words
 
 const spacing = 38.0
@@ -15,13 +16,7 @@ live is_aside = @put_aside_in == play.duel_number
 
 fn set_aside(is_aside: Bool) {
   @put_aside_in = if is_aside { play.duel_number } else { none }
-  if is_aside { Window.scroll_into_view("stage") } else { show_result() }
-}
-
-// The result may be taller than the window.
-fn show_result() {
-  Window.scroll_into_view("stage")
-  Window.scroll_into_view("verdict")
+  if is_aside { scrolling.after_result_put_aside() } else { scrolling.after_result_shown() }
 }
 
 // This goes in the notebook, where it covers none of the desk.
@@ -41,12 +36,12 @@ pub view ClassPhoto(pencils: [Pencil]) {
   task pause {
     await sleep(1200ms)
     @is_ready = true
-    show_result()
+    scrolling.after_result_shown()
   }
 
   fn start_rematch() {
     play.start(@rematch)
-    Window.scroll_into_view("news")
+    scrolling.after_rematch()
   }
 
   if @is_ready and not @is_aside {

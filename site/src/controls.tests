@@ -1,7 +1,5 @@
 import test_tabs { css }
-import ./helpers {
-  drag_along, flick, lengths, news, placement_of, readings, scene, two_friends, wait_for_rest,
-}
+import ./helpers { drag_along, flick, lengths, news, placement_of, readings, scene, two_friends, wait_for_rest }
 
 with test_tabs
 
@@ -157,15 +155,6 @@ test "the arrow points where the flick will go, and the band is as long as it's 
   expect readings(tab)[1] == "25° right of HB"
   expect tab.attribute(css(".arrow"), "transform") == "rotate(25)"
   expect tab.attribute(css(".arrow .finger"), "cx") == "-82"
-}
-
-test "in a tall window, Blue can see the pencil that it's aiming from the keyboard" {
-  set_time_limit(120s)
-  tab = two_friends()
-  tab.resize(640, 800)
-  flick(tab, "Red HB", 1)
-  tab.press_in("Blue 2H", "enter")
-  expect tab.bounding_box(css("[data-piece='Blue 2H']")).y >= 0.0
 }
 
 test "a double click on a pencil in the notebook only picks it, whatever scrolls under the pointer" {

@@ -8,6 +8,7 @@ import ./rules/duel { PencilId, flicks_before_bell, pencil_count }
 import ./rules/pencil as pencils { Side }
 import ./rules/sharpening { new_length }
 import ./rules/standings
+import ./scrolling
 
 pub view Notebook() {
   <aside class="notebook paper" tabindex="-1" aria-label="Score and controls">
@@ -41,7 +42,7 @@ view Team(side: Side) {
 fn pick(id: PencilId) {
   aiming.pick(id)
   Window.focus("aim")
-  aiming.show_desk_and_sliders()
+  scrolling.after_pick_in_notebook()
 }
 
 view Member(id: PencilId) {

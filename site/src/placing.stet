@@ -6,6 +6,7 @@ import ./rules/game { Game }
 import ./rules/pencil as pencils { Pencil, radius }
 import ./rules/place as places { Place, usual_place }
 import ./rules/vector { Vector }
+import ./scrolling
 
 pub const handle_radius = 13.0
 
@@ -44,7 +45,7 @@ pub fn reset() {
 pub fn slide_to(forward: Int, across: Int, turn: Int) {
   if @movable is none { return }
   @moved = Place.nearest(forward, across, turn)
-  show_desk_and_button()
+  scrolling.after_place_slider()
 }
 
 // The rest of a double tap would put down the other side's pencil, for good.
@@ -117,10 +118,7 @@ pub fn let_go(pointer: Int) {
   if began.pointer != pointer { return }
   @grip = none
   if began.is_tap { @moved = now.sent_to(began.start, play.duel.turn) }
-  show_desk_and_button()
-
-  // If there isn't room for both, the one that's in use stays.
-  Window.scroll_into_view("desk")
+  scrolling.after_move_on_desk()
 }
 
 pub fn interrupt() { @grip = none }
@@ -131,10 +129,4 @@ task drop_when_disturbed {
     await Window.wait_for(["blur", "resize"])
     interrupt()
   }
-}
-
-// On a tall screen the notebook is below the desk.
-fn show_desk_and_button() {
-  Window.scroll_into_view("stage")
-  Window.scroll_into_view("place")
 }

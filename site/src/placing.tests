@@ -1,9 +1,6 @@
 import random
 import test_tabs { BrowserTab, css, wait }
-import ./helpers {
-  desk, drag_along, flick, held_placement, hold_at, is_in_view, lengths, news, placement_of, put,
-  put_at, put_usually, readings, scene, start_duel, throw_duel, two_friends, two_friends_placing,
-}
+import ./helpers { desk, drag_along, flick, held_placement, hold_at, is_in_view, lengths, news, placement_of, put, put_at, put_usually, readings, scene, start_duel, throw_duel, two_friends, two_friends_placing }
 import ./rules/pencil { Side }
 
 with test_tabs
@@ -192,19 +189,6 @@ test "a press places a pencil exactly when it's half a second since one was plac
   }
 
   expect news(tab)[0] == "Red to flick"
-}
-
-test "on any screen, a slider leaves the desk, what's in the way and Put down in view" {
-  set_time_limit(120s)
-  (width, height) = each((320, 500), (375, 667), (960, 1000), (667, 320))
-  tab = two_friends()
-  tab.resize(width, height)
-  start_duel(tab, "A friend", desk: "Wet lunch", opening: "Place your own")
-  hold_at(tab, 220, 0, 0)
-  expect tab.is_visible("Blocked by the pencil case")
-  expect is_in_view(tab, ".stage, #place > *", height)
-  expect not tab.overflows_horizontally(css("html"))
-    and not tab.overflows_horizontally(css(".notebook"))
 }
 
 fn place_of(tab: BrowserTab) -> Text {

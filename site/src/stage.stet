@@ -1,7 +1,7 @@
 // The picture of the desk.
 import ./aiming
 import ./art/desktop { Desktop }
-import ./camera { Camera }
+import ./camera { fitting_camera }
 import ./guide { Ghosts, Guide, Halos, Hint, Trials }
 import ./hand { Hand, Zone }
 import ./litter { Flashes, Shavings }
@@ -17,11 +17,6 @@ const finger_reach = 32.0
 const finger_wobble_pixels = 10.0
 
 var camera = fitting_camera()
-
-// style.css sets the picture's height by the same query.
-fn fitting_camera() -> Camera {
-  if Window.matches_media("(orientation: portrait)") { :upright } else { :wide }
-}
 
 task follow_window {
   loop {

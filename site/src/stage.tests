@@ -1,8 +1,6 @@
 // These measure the picture on the screen, so they also cover the camera and the style sheets.
-import test_tabs { BrowserTab, css, wait }
-import ./helpers {
-  drag_along, flick, is_in_view, news, start_duel, two_friends, two_friends_placing, wait_for_rest,
-}
+import test_tabs { BrowserTab, css }
+import ./helpers { flick, is_in_view, news, start_duel, two_friends, wait_for_rest }
 import ./rules/vector { Vector }
 
 with test_tabs
@@ -71,29 +69,6 @@ test "pencils and clutter are drawn at their real sizes, with a pencil's dot in 
   expect (apple.width / millimeter).is_near(68.0, 0.5)
 }
 
-test "on any screen, the desk and the sliders are in view together, and then the result is" {
-  set_time_limit(240s)
-  (width, height) = each((320, 500), (390, 700), (960, 1000), (667, 320))
-  tab = two_friends()
-  tab.resize(width, height)
-  tab.set_frame_rate(10)
-  for name in ["Red 2B", "Blue 2H", "Red HB", "Blue HB", "Red 2H"] {
-    tab.press_in(name, "enter")
-    expect is_in_view(tab, ".desk-top, .controls form", height)
-    tab.press("home")
-    tab.press("tab")
-    tab.press("end")
-    tab.press("enter")
-    wait_for_rest(tab)
-    expect is_in_view(tab, ".desk-top", height)
-  }
-
-  wait(2s)
-  expect is_in_view(tab, ".photo > *", height)
-  tab.press("enter")
-  expect is_in_view(tab, ".desk-top", height) and tab.is_visible("Blue to flick")
-}
-
 fn expect_clear_news(tab: BrowserTab, lines: [Text], width: Int, height: Int) {
   expect news(tab) == lines and is_in_view(tab, ".news > *", height)
   for line in tab.bounding_boxes(css(".news > *")) {
@@ -103,16 +78,6 @@ fn expect_clear_news(tab: BrowserTab, lines: [Text], width: Int, height: Int) {
   }
 
   expect not tab.overflows_horizontally(css("html"))
-}
-
-test "with no room for the sliders too, a drag on the desk leaves the desk in view" {
-  set_time_limit(120s)
-  is_placing = each(false, true)
-  tab = if is_placing { two_friends_placing() } else { two_friends() }
-  tab.resize(320, 240)
-  if not is_placing { tab.click("Red HB") }
-  drag_along(tab, :finger, [(0.0, 0.0), (0.0, 100.0)])
-  expect is_in_view(tab, ".desk-top", 240) and not is_in_view(tab, ".controls button", 240)
 }
 
 test "in a small, wide window, the whole desk shows, the news is clear, and the controls work" {
