@@ -1,32 +1,22 @@
 // The flick that a player is lining up.
 import ./play
+import ./press { Press, Purpose }
 import ./rules/aim
 import ./rules/duel { Flick, PencilId }
 import ./rules/vector { Vector }
 import ./scrolling
 
-// A pull counts from at least this many millimeters out, so that a tap, or a pull that's taken
-// back, flicks nothing.
-const least_slack = 12.0
-
-// `unpulled` is the draft as it was when the pull began.
-type Grip {
-  pointer: Int,
-  start: Vector,
-  slack: F64,
-  is_on_pencil: Bool,
-  unpulled: Flick,
-  is_pulled: Bool = false,
-}
+// `unpulled` is the draft as it was when the press began.
+type Pull { press: Press, is_on_pencil: Bool, unpulled: Flick, is_pulled: Bool = false }
 
 pub var draft: Flick? = none
-var grip: Grip? = none
+var pull: Pull? = none
 
-pub live is_gripping = @grip is not none
-pub live slack = @grip?.slack else least_slack
+pub live press = @pull?.press
+pub live slack = @press?.slack else Purpose.aiming.least_slack
 
 // This is true while the pointer is too near where it began to count as a pull.
-pub live is_slack = @grip?.is_pulled == false
+pub live is_slack = @pull?.is_pulled == false
 
 // A flick that's lined up loses nothing but its spot, unless another pencil has been picked.
 spec fn keeps_aim(before: Flick?, after: Flick?) -> Bool {
@@ -43,7 +33,7 @@ pub fn pick(id: PencilId) {
 
   if not play.can_pick(id) { return }
   @draft = draft_for(id)
-  @grip = none
+  @pull = none
 }
 
 fn draft_for(id: PencilId) -> Flick {
@@ -64,7 +54,7 @@ pub fn set_strength(strength: Int) {
 
 pub fn cancel() {
   @draft = none
-  @grip = none
+  @pull = none
 }
 
 pub fn shoot() {
@@ -75,63 +65,40 @@ pub fn shoot() {
 }
 
 // A picked pencil can be aimed from anywhere, since one at the screen's edge has no room for a
-// pull. `wobble` is how far the pointer may slip without meaning to.
-pub fn grab(pointer: Int, point: Vector, reach: F64, wobble: F64) {
+// pull.
+pub fn grab(press: Press) {
   claim keeps_aim(old @draft, @draft)
-  claim if not old @is_gripping and @grip is some(held) {
-    held.is_on_pencil == (aim.pencil_near(play.duel, point, reach) is not none)
+  claim if @pull is some(held) {
+    held.is_on_pencil == (aim.pencil_near(play.duel, press.start, press.reach) is not none)
   }
 
-  if @is_gripping { return }
-  pressed = aim.pencil_near(play.duel, point, reach)
+  pressed = aim.pencil_near(play.duel, press.start, press.reach)
   if pressed is some(id) and play.can_pick(id) {
-    @draft = Flick { ..draft_for(id), spot: play.duel.pencils[id].spot_nearest(point) }
+    @draft = Flick { ..draft_for(id), spot: play.duel.pencils[id].spot_nearest(press.start) }
   }
 
-  if @draft is some(unpulled) {
-    @grip = Grip {
-      pointer,
-      start: point,
-      slack: max(wobble, least_slack),
-      is_on_pencil: pressed is not none,
-      unpulled,
-    }
-  }
+  @pull = @draft.map(unpulled => Pull { press, is_on_pencil: pressed is not none, unpulled })
 }
 
-pub fn pull(pointer: Int, point: Vector) {
-  claim @grip?.is_on_pencil == old @grip?.is_on_pencil
+pub fn drag(point: Vector) {
+  claim @pull?.is_on_pencil == old @pull?.is_on_pencil
 
-  held = @grip else return
-  if held.pointer != pointer { return }
-  pulled = aim.pulled(play.duel, held.unpulled, point - held.start, held.slack)
+  held = @pull else return
+  pulled = aim.pulled(play.duel, held.unpulled, point - held.press.start, held.press.slack)
   @draft = pulled else held.unpulled
-  @grip = Grip { ..held, is_pulled: pulled is not none }
+  @pull = Pull { ..held, is_pulled: pulled is not none }
 }
 
 // A pencil that's let go without a pull stays picked, for the sliders. A drag that began on the
 // bare desk may have been meant to scroll, so it leaves its flick lined up.
-pub fn let_go(pointer: Int) {
+pub fn let_go() {
   claim if old @is_slack { @draft == old @draft }
   claim before play.flick_by_hand(_) {
-    old @grip is some(began) and began.is_on_pencil and began.is_pulled
+    old @pull is some(began) and began.is_on_pencil and began.is_pulled
   }
 
-  held = @grip else return
-  if held.pointer != pointer { return }
-  @grip = none
+  held = @pull else return
+  @pull = none
   if not held.is_pulled { return }
   if held.is_on_pencil { shoot() } else { scrolling.after_aim_on_desk() }
-}
-
-pub fn interrupt() {
-  if @is_gripping { cancel() }
-}
-
-// After these, the release may never be heard, or the desk may have moved under the pointer.
-task drop_when_disturbed {
-  loop {
-    await Window.wait_for(["blur", "resize"])
-    interrupt()
-  }
 }

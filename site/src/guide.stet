@@ -82,7 +82,7 @@ pub view Guide(flick: Flick, camera: Camera) {
     class.costly={@pencil.cost(flick.strength) > 0}
     transform="translate({@point.x.to_fixed(1)} {@point.y.to_fixed(1)})"
   >
-    if aiming.is_gripping {
+    if aiming.press is not none {
       <circle class="range" r={aiming.slack + F64(free_strength)}/>
       <circle class="range" r={aiming.slack + F64(@pencil.strength_limit())}/>
     }

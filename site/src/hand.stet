@@ -31,7 +31,7 @@ pub view Hand(pencil: Pencil, camera: Camera) {
   <g
     class="in-hand"
     class.blocked={placing.obstacle is not none}
-    class.movable={placing.movable is not none and not placing.is_gripping}
+    class.movable={placing.movable is not none and placing.press is none}
   >
     <path
       class="shadow"

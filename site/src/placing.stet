@@ -1,6 +1,7 @@
 // The pencil in hand, which is still to be put down.
 import ./camera { Camera }
 import ./play
+import ./press { Press }
 import ./rules/duel { heading_of, pencil_count }
 import ./rules/game { Game }
 import ./rules/pencil as pencils { Pencil, radius }
@@ -10,20 +11,17 @@ import ./scrolling
 
 pub const handle_radius = 13.0
 
-// A press is still a tap until it has moved at least this many millimeters.
-const least_slack = 5.0
-
 type Part = pencil | handle | nothing
 
 // `from` is the pencil's place when the press began. A press beside the pencil or its handle takes
 // hold of it, but is a tap on the bare desk unless it moves.
-type Grip { pointer: Int, part: Part, start: Vector, from: Place, slack: F64, is_tap: Bool }
+type Carry { press: Press, part: Part, from: Place, is_tap: Bool }
 
 // Where a person has moved it to.
 var moved: Place? = none
-var grip: Grip? = none
+var carry: Carry? = none
 
-pub live is_gripping = @grip is not none
+pub live press = @carry?.press
 
 // These are none once all six are down.
 live usual = play.duel.in_hand().map(id => usual_place(play.duel.pencils[id].grade))
@@ -39,7 +37,7 @@ pub live movable = if play.is_thinking { none } else { @place }
 
 pub fn reset() {
   @moved = none
-  @grip = none
+  @carry = none
 }
 
 pub fn slide_to(forward: Int, across: Int, turn: Int) {
@@ -81,52 +79,38 @@ fn is_on_placed_pencil(point: Vector) -> Bool {
   false
 }
 
-// `wobble` is how far the pointer may slip without meaning to.
-pub fn grab(pointer: Int, point: Vector, reach: F64, wobble: F64, camera: Camera) {
-  if @is_gripping { return }
+pub fn grab(press: Press, camera: Camera) {
   (some(from), some(pencil)) = (@movable, @held) else return
-  to_handle = max((point - handle_of(pencil, camera)).length() - handle_radius, 0.0)
-  to_pencil = max(pencil.distance_from(point) - radius, 0.0)
+  to_handle = max((press.start - handle_of(pencil, camera)).length() - handle_radius, 0.0)
+  to_pencil = max(pencil.distance_from(press.start) - radius, 0.0)
   gap = min(to_handle, to_pencil)
-  @grip = Grip {
-    pointer,
-    part: if gap > reach { :nothing } else if to_handle == gap { :handle } else { :pencil },
-    start: point,
+  @carry = Carry {
+    press,
+    part: if gap > press.reach { :nothing } else if to_handle == gap { :handle } else { :pencil },
     from,
-    slack: max(wobble, least_slack),
-    is_tap: gap > 0.0 and not is_on_placed_pencil(point),
+    is_tap: gap > 0.0 and not is_on_placed_pencil(press.start),
   }
 }
 
-pub fn drag(pointer: Int, point: Vector) {
-  (some(began), some(now), some(pencil)) = (@grip, @movable, @held) else return
-  if began.pointer != pointer { return }
-  if began.is_tap and (point - began.start).length() <= began.slack { return }
-  @grip = Grip { ..began, is_tap: false }
+pub fn drag(point: Vector) {
+  (some(began), some(now), some(pencil)) = (@carry, @movable, @held) else return
+  start = began.press.start
+  if began.is_tap and (point - start).length() <= began.press.slack { return }
+  @carry = Carry { ..began, is_tap: false }
   dot = began.from.pencil(pencil.side, pencil.grade).motion.center
   @moved = match began.part {
-    :pencil => now.sent_to(dot + point - began.start, pencil.side)
-    :handle =>
-      now.turned_to(began.from.turn + heading_of(point - dot) - heading_of(began.start - dot))
+    :pencil => now.sent_to(dot + point - start, pencil.side)
+    :handle => now.turned_to(began.from.turn + heading_of(point - dot) - heading_of(start - dot))
     :nothing => now
   }
 }
 
 // The page scrolls only now, or the desk would move under the pointer.
-pub fn let_go(pointer: Int) {
-  (some(began), some(now)) = (@grip, @movable) else return
-  if began.pointer != pointer { return }
-  @grip = none
-  if began.is_tap { @moved = now.sent_to(began.start, play.duel.turn) }
+pub fn let_go() {
+  (some(began), some(now)) = (@carry, @movable) else return
+  @carry = none
+  if began.is_tap { @moved = now.sent_to(began.press.start, play.duel.turn) }
   scrolling.after_move_on_desk()
 }
 
-pub fn interrupt() { @grip = none }
-
-// After these, the release may never be heard, or the desk may have moved under the pointer.
-task drop_when_disturbed {
-  loop {
-    await Window.wait_for(["blur", "resize"])
-    interrupt()
-  }
-}
+pub fn stop_dragging() { @carry = none }

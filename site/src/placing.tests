@@ -1,6 +1,9 @@
 import random
 import test_tabs { BrowserTab, css, wait }
-import ./helpers { desk, drag_along, flick, held_placement, hold_at, is_in_view, lengths, news, placement_of, put, put_at, put_usually, readings, scene, start_duel, throw_duel, two_friends, two_friends_placing }
+import ./helpers {
+  desk, drag_along, flick, held_placement, hold_at, is_in_view, lengths, news, placement_of, put,
+  put_at, put_usually, readings, scene, start_duel, throw_duel, two_friends, two_friends_placing,
+}
 import ./rules/pencil { Side }
 
 with test_tabs
@@ -146,10 +149,10 @@ test "a double click puts down one pencil" {
   expect news(tab)[0] == "Blue to place 2B"
 }
 
-type Press = by_finger | by_mouse | by_enter | by_space
+type ButtonPress = by_finger | by_mouse | by_enter | by_space
 
-fn press_put_down(tab: BrowserTab, press: Press) {
-  match press {
+fn press_put_down(tab: BrowserTab, way: ButtonPress) {
+  match way {
     :by_finger => tab.tap("Put down")
     :by_mouse => tab.click("Put down")
     :by_enter => tab.press_in("Put down", "enter")
@@ -159,16 +162,16 @@ fn press_put_down(tab: BrowserTab, press: Press) {
 
 test "three quick presses put down one pencil, and one that comes after half a second the next" {
   set_time_limit(120s)
-  press = each(Press.all)
+  way = each(ButtonPress.all)
   tab = two_friends_placing()
   for pause in [150ms, 250ms, 200ms] {
-    press_put_down(tab, press)
+    press_put_down(tab, way)
     expect news(tab)[0] == "Blue to place 2B"
     wait(pause)
     expect lengths(tab) == "150 mm, waiting, waiting, waiting, waiting, waiting"
   }
 
-  press_put_down(tab, press)
+  press_put_down(tab, way)
   expect news(tab)[0] == "Red to place HB"
 }
 
@@ -184,7 +187,7 @@ test "a press places a pencil exactly when it's half a second since one was plac
     wait(pause)
     since_placed += pause
     expect tab.count(css(".waiting")) == 6 - down_count
-    press_put_down(tab, Press.all[chance.below(Press.all.size)])
+    press_put_down(tab, ButtonPress.all[chance.below(ButtonPress.all.size)])
     if since_placed > 500ms { (down_count, since_placed) = (down_count + 1, 0s) }
   }
 

@@ -1,4 +1,4 @@
-// The picture of the desk.
+// The picture of the desk, and the pointer's events on it.
 import ./aiming
 import ./art/desktop { Desktop }
 import ./camera { fitting_camera }
@@ -8,13 +8,7 @@ import ./litter { Flashes, Shavings }
 import ./pieces { Pieces }
 import ./placing
 import ./play
-
-// How far from a pencil a press may land, in millimeters.
-const mouse_reach = 16.0
-const finger_reach = 32.0
-
-// A finger slips just as far however small the desk is drawn.
-const finger_wobble_pixels = 10.0
+import ./press { Press, Purpose }
 
 var camera = fitting_camera()
 
@@ -25,37 +19,64 @@ task follow_window {
   }
 }
 
-// A pencil is being aimed or placed, but never both, so only one of the two acts on each event.
-fn press(event: PointerEvent) {
+// A press that has taken hold of nothing isn't kept, so it's not in the way of the next.
+live press = aiming.press else placing.press
+
+fn begin_press(event: PointerEvent) {
   if event.button != 0 { return }
-  reach = if event.touch { finger_reach } else { mouse_reach }
-  wobble = if event.touch { finger_wobble_pixels * @camera.width / event.width } else { 0.0 }
-  aiming.grab(event.id, @camera.point_under(event), reach, wobble)
-  placing.grab(event.id, @camera.point_under(event), reach, wobble, @camera)
+  if @press is none {
+    if play.duel.is_placing() {
+      placing.grab(Press(:placing, event, @camera), @camera)
+    } else {
+      aiming.grab(Press(:aiming, event, @camera))
+    }
+  }
 
   // A browser follows a tap with a mouse's press, which would land on a slider that has scrolled
   // up.
-  if placing.is_gripping and event.touch { event.prevent_default() }
+  if @press?.purpose == :placing and event.touch { event.prevent_default() }
+}
+
+// It's none for any pointer but the one that's pressing, such as a second finger.
+fn purpose_of(event: PointerEvent) -> Purpose? {
+  if @press?.pointer == event.id { @press?.purpose } else { none }
 }
 
 fn move(event: PointerEvent) {
-  aiming.pull(event.id, @camera.point_under(event))
-  placing.drag(event.id, @camera.point_under(event))
+  purpose = purpose_of(event) else return
+  match purpose {
+    :aiming => aiming.drag(@camera.point_under(event))
+    :placing => placing.drag(@camera.point_under(event))
+  }
 }
 
 fn release(event: PointerEvent) {
-  aiming.let_go(event.id)
-  placing.let_go(event.id)
+  purpose = purpose_of(event) else return
+  match purpose {
+    :aiming => aiming.let_go()
+    :placing => placing.let_go()
+  }
 }
 
 fn interrupt() {
-  aiming.interrupt()
-  placing.interrupt()
+  purpose = @press?.purpose else return
+  match purpose {
+    :aiming => aiming.cancel()
+    :placing => placing.stop_dragging()
+  }
+}
+
+// After these, the release may never be heard, or the desk may have moved under the pointer.
+task interrupt_when_disturbed {
+  loop {
+    await Window.wait_for(["blur", "resize"])
+    interrupt()
+  }
 }
 
 pub view Stage() {
   live is_newcomer = play.duel_number == 1 and play.earlier_pencils.is_empty()
-  live is_gripping = aiming.is_gripping or placing.is_gripping
+  live is_gripping = @press is not none
   live aimed = if play.is_thinking { play.intention } else { aiming.draft }
 
   <div class="stage" id="stage">
@@ -65,7 +86,7 @@ pub view Stage() {
       role="img"
       aria-label="The desk"
       class.gripping={@is_gripping}
-      on.pointerdown={press(event)}
+      on.pointerdown={begin_press(event)}
       on.pointermove={move(event)}
       on.pointerup={release(event)}
       on.pointercancel={interrupt()}
