@@ -1,5 +1,6 @@
 // The end of a duel, when the survivors line up by height.
 import ./art/pencil_art { PencilArt, outline }
+import ./new_duel
 import ./play
 import ./rules/game { Setup }
 import ./rules/pencil as pencil_rules { Pencil }
@@ -40,7 +41,7 @@ pub view ClassPhoto(pencils: [Pencil]) {
   }
 
   fn start_rematch() {
-    play.start(@rematch)
+    new_duel.start(@rematch)
     scrolling.after_rematch()
   }
 

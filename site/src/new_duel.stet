@@ -1,4 +1,4 @@
-// The dialog in which to choose an opponent, a desk, and how the pencils get onto it.
+// Starting a duel, and the dialog in which to choose its opponent, its desk and its places.
 import widgets/dialog { Dialog }
 import ./aiming
 import ./pieces { Pieces }
@@ -10,20 +10,25 @@ import ./rules/desk { depth, width }
 import ./rules/duel { Duel }
 import ./rules/layout as layouts { Layout, Opening }
 
+// Start and Rematch both come here, so that nothing that a player had in hand outlasts its duel.
+pub fn start(setup: Setup) {
+  aiming.cancel()
+  placing.reset()
+  play.start(setup)
+}
+
 pub view NewDuel(on.close) {
   var computer = play.setup.computer
   var layout = play.setup.layout
   var opening = play.setup.opening
 
-  fn start() {
-    aiming.cancel()
-    placing.reset()
-    play.start(Setup { layout: @layout, computer: @computer, opening: @opening })
+  fn submit() {
+    start(Setup { layout: @layout, computer: @computer, opening: @opening })
     on.close()
   }
 
   <Dialog class="paper" aria-label="Set up a duel" on.close={on.close()}>
-    <form on.submit={start()}>
+    <form on.submit={submit()}>
       <h2>"A new duel"</h2>
       <fieldset class="opponents">
         <legend>"Who plays Blue?"</legend>
