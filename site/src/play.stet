@@ -15,6 +15,7 @@ pub live setup = current.game.setup
 pub live duel = current.game.duel
 pub live duel_number = current.game.duel_number
 pub live earlier_pencils = current.game.earlier_pencils
+pub live is_for_newcomer = current.game.is_for_newcomer()
 pub live is_thinking = current.game.is_computers_turn()
 
 // What the computer has tried in this turn, and then the flick that it has settled on.

@@ -17,7 +17,7 @@ var last_known = saved_text()
 fn saved_text() -> Text? { Storage.get(:local, storage_key) }
 
 // The saved duel, or a first visit's if there's none that can be read and keeps the rules.
-pub fn opening_game() -> Game { saved_game() else Game(Setup {}) }
+pub fn opening_game() -> Game { saved_game() else Game(Setup {}, is_first_visit: true) }
 
 fn saved_game() -> Game? {
   Game.replay(try json.try_decode<Transcript>(try @last_known))

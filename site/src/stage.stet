@@ -75,7 +75,6 @@ task interrupt_when_disturbed {
 }
 
 pub view Stage() {
-  live is_newcomer = play.duel_number == 1 and play.earlier_pencils.is_empty()
   live is_gripping = @press is not none
   live aimed = if play.is_thinking { play.intention } else { aiming.draft }
 
@@ -102,7 +101,7 @@ pub view Stage() {
         <Pieces duel={play.duel}/>
         if placing.held is some(pencil) { <Hand pencil={pencil} camera={@camera}/> }
         <Flashes/>
-        if @is_newcomer and @aimed is none { <Hint camera={@camera}/> }
+        if play.is_for_newcomer and @aimed is none { <Hint camera={@camera}/> }
         if @aimed is some(flick) { <Guide flick={flick} camera={@camera}/> }
       </g>
     </svg>

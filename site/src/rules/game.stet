@@ -32,8 +32,10 @@ pub Transcript is Json { is_saved = true }
 pub type Game {
   pub readonly setup: Setup,
   pub readonly duel: Duel,
-  // Number 1 is the duel that greets a newcomer.
+  // This only tells each duel from the one before it, while the page is open.
   pub readonly duel_number: Int = 1,
+  // The page opened with this duel because it found no save. Nobody chose it.
+  is_first_visit: Bool = false,
   pub readonly places: List<Place> = [],
   pub readonly flicks: List<Flick> = [],
   // The first this many flicks were played before the grade set the price, and paid as an HB does.
@@ -76,13 +78,18 @@ pub spec fn is_fair_step(before: Game, after: Game) -> Bool {
     or has_restarted(before, after)
 }
 
+spec fn is_same_duel(before: Game, after: Game) -> Bool {
+  after.setup == before.setup
+    and after.duel_number == before.duel_number
+    and after.is_first_visit == before.is_first_visit
+}
+
 spec fn has_placed(before: Game, after: Game) -> Bool {
   after.places.last() is some(place)
     and after.places == before.places + [place]
     and has_put_down(before.duel, after.duel, place)
     and after.flicks.is_empty()
-    and after.setup == before.setup
-    and after.duel_number == before.duel_number
+    and is_same_duel(before, after)
 }
 
 spec fn has_flicked(before: Game, after: Game) -> Bool {
@@ -96,11 +103,10 @@ spec fn has_flicked(before: Game, after: Game) -> Bool {
       and after.flat_count == before.flat_count
       and after.places == before.places
       and identical(after.earlier_pencils, before.duel.pencils)
-    is_same_duel = after.setup == before.setup and after.duel_number == before.duel_number
     before.duel.allows(flick)
       and is_paid_for
       and is_noted
-      and is_same_duel
+      and is_same_duel(before, after)
       and identical(after.duel, flicked)
   }
 }
@@ -114,6 +120,7 @@ spec fn has_slid(before: Game, after: Game) -> Bool {
 
 spec fn has_restarted(before: Game, after: Game) -> Bool {
   after.duel_number == before.duel_number + 1
+    and not after.is_first_visit
     and after.flicks.is_empty()
     and after.places.is_empty()
     and identical(
@@ -126,9 +133,12 @@ spec fn is_computers_pencil(game: Game, id: PencilId) -> Bool {
   game.setup.computer is not none and game.duel.pencils[id].side == :blue
 }
 
-pub fn Game.new(setup: Setup) -> Game {
-  Game { setup, duel: Duel(setup.layout, setup.first, opening: setup.opening) }
+pub fn Game.new(setup: Setup, is_first_visit: Bool = false) -> Game {
+  Game { setup, duel: Duel(setup.layout, setup.first, opening: setup.opening), is_first_visit }
 }
+
+// Whoever has flicked, started a duel or come back to a saved one needs no demonstration.
+pub fn Game.is_for_newcomer(self) -> Bool { @is_first_visit and @flicks.is_empty() }
 
 pub fn Game.transcript(self) -> Transcript {
   Transcript { setup: @setup, places: @places, flicks: @flicks, flat_count: @flat_count }
@@ -147,7 +157,7 @@ pub fn Game.replay(transcript: Transcript) -> Game? {
 
   flat_count = transcript.flat_count else transcript.flicks.size
   if not (0 <= flat_count <= transcript.flicks.size) { return none }
-  var game = Game { ..Game(transcript.setup), duel_number: 2 }
+  var game = Game(transcript.setup)
   for place in transcript.places {
     if not game.put_down(place) { return none }
   }

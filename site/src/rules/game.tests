@@ -11,6 +11,9 @@ fn Game.counterpart(self, drawn: Flick) -> Flick {
   Flick { ..drawn, pencil: drawn.pencil % 3 + 3 * Int(@duel.turn) }
 }
 
+// A page counts its duels afresh each time that it opens.
+fn as_opened(game: Game) -> Game { Game { ..game, duel_number: 1 } }
+
 fn replays(flicks: [Flick]) -> Bool {
   Game.replay(Transcript { setup: Setup {}, flicks }) is not none
 }
@@ -33,12 +36,12 @@ test "a transcript that's taken as a flick begins gives back the duel just as th
   places: List<Place>,
   flicks: List<Flick>,
 ) {
-  var game = Game(Setup {})
+  var game = Game(Setup {}, is_first_visit: true)
   expect game.flick_by_hand(backward(1, 60))
   game.start(setup)
   for place in places + corners() {
     _ = game.put_down(place)
-    expect Game.replay(game.transcript()) == game
+    expect Game.replay(game.transcript()) == as_opened(game)
   }
 
   for drawn in flicks[..min(flicks.size, 8)] {
@@ -46,7 +49,7 @@ test "a transcript that's taken as a flick begins gives back the duel just as th
     _ = game.flick_by_hand(flick) or game.flick_by_computer(flick)
     transcript = game.transcript()
     game.rest()
-    expect Game.replay(transcript) == game
+    expect Game.replay(transcript) == as_opened(game)
   }
 }
 
