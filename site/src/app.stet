@@ -24,6 +24,7 @@ claim never uses Game.tick except [play.slide]
 
 // Nothing else can make a game to put in the real one's place, or save one over it.
 claim never uses Game.new except [Game.start, saving.opening_game]
+claim never uses Game.replay except [saving.opening_game]
 
 claim never uses saving.save except [
   current.start,

@@ -1,5 +1,7 @@
 import test_tabs { css }
-import ./helpers { drag_along, flick, lengths, news, placement_of, readings, scene, two_friends, wait_for_rest }
+import ./helpers {
+  drag_along, flick, lengths, news, placement_of, readings, scene, two_friends, wait_for_rest,
+}
 
 with test_tabs
 

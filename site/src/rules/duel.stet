@@ -1,4 +1,5 @@
-// A duel. Its pencils can only change through `put_down`, `flick` and `tick`, whoever is playing.
+// A duel. Whoever is playing, its pencils change only through `put_down`, `flick` and `tick`. As an
+// old save is played over, `flick_at_flat_price` also lends one an HB's grade for a single flick.
 import ./body { Body }
 import ./clutter { Thing }
 import ./contact { is_overlapping }
@@ -258,7 +259,9 @@ pub fn Duel.flick(edit self, flick: Flick) -> Bool {
 }
 
 // Before the grade set the price, every pencil paid as an HB does. This is only for playing over a
-// flick that was saved then.
+// flick that was saved then. The price also decides how hard a pencil may flick, and how far out it
+// can be struck. `flick` gets all three from the grade, which changes nothing else, so flicking the
+// pencil as an HB gives just the flick that was saved.
 pub fn Duel.flick_at_flat_price(edit self, flick: Flick) -> Bool {
   claim every id, pencil in old @pencils {
     paid = if result and id == flick.pencil { cost(:medium, flick.strength) } else { 0 }

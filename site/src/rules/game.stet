@@ -155,27 +155,32 @@ pub fn Game.replay(transcript: Transcript) -> Game? {
       and not game.duel.is_moving
   }
 
-  flat_count = transcript.flat_count else transcript.flicks.size
-  if not (0 <= flat_count <= transcript.flicks.size) { return none }
-  var game = Game(transcript.setup)
-  for place in transcript.places {
-    if not game.put_down(place) { return none }
+  Transcript { setup, places, flicks, .. } = transcript
+  flat_count = transcript.flat_count else flicks.size
+  if not (0 <= flat_count <= flicks.size) { return none }
+  var duel = Duel(setup.layout, setup.first, opening: setup.opening)
+  for at, place in places {
+    invariant (duel.turn == setup.first) == (at % 2 == 0)
+
+    if not duel.put_down(place) { return none }
   }
 
-  for flick in transcript.flicks[..flat_count] {
-    game.earlier_pencils = game.duel.pencils
-    if not game.duel.flick_at_flat_price(flick) { return none }
-    game.flicks.push(flick)
-    game.flat_count += 1
-    game.duel.settle()
+  var earlier_pencils = List<Pencil>()
+  for at, flick in flicks {
+    invariant duel.flicks_left == 24 - at and not duel.is_moving
+    invariant (duel.turn == setup.first) == ((places.size + at) % 2 == 0)
+    invariant every id, pencil in duel.pencils {
+      flat = spent(flicks[..min(at, flat_count)], id, :medium)
+      pencil.length == 150 - flat - spent(flicks[min(at, flat_count)..at], id, pencil.grade)
+    }
+
+    earlier_pencils = duel.pencils
+    is_played = if at < flat_count { duel.flick_at_flat_price(flick) } else { duel.flick(flick) }
+    if not is_played { return none }
+    duel.settle()
   }
 
-  for flick in transcript.flicks[flat_count..] {
-    if not game.play(flick) { return none }
-    game.duel.settle()
-  }
-
-  game
+  Game { setup, duel, places, flicks, flat_count, earlier_pencils }
 }
 
 fn Game.put_down(edit self, place: Place) -> Bool {
