@@ -78,11 +78,11 @@ view Lineup(pencils: [Pencil]) {
       if height % 50 == 0 { <text x="-128" y={2 - height}>"{height}"</text> }
     }
     <path class="bench" d="M-140 0h280v21q0 3-3 3h-274q-3 0-3-3z"/>
-    for place, pencil in @survivors key place {
-      <g transform="translate({spacing * (F64(place) - F64(@survivors.size - 1) / 2.0)})">
+    for rank, pencil in @survivors key rank {
+      <g transform="translate({spacing * (F64(rank) - F64(@survivors.size - 1) / 2.0)})">
         <Survivor
           pencil={pencil}
-          place={place}
+          rank={rank}
           has_lost={standings.winner(pencils) == pencil.side.other()}
         />
       </g>
@@ -90,13 +90,13 @@ view Lineup(pencils: [Pencil]) {
   </svg>
 }
 
-view Survivor(pencil: Pencil, place: Int, has_lost: Bool) {
+view Survivor(pencil: Pencil, rank: Int, has_lost: Bool) {
   <path
     class="when-new"
     transform="translate(0 {-new_length / 2}) rotate(-90)"
     d={outline(new_length)}
   />
-  <g class="survivor" class.cheering={not has_lost} style.animation-delay="{place * 140}ms">
+  <g class="survivor" class.cheering={not has_lost} style.animation-delay="{rank * 140}ms">
     <g class="standing" transform="translate(0 {F64(-pencil.length) / 2.0}) rotate(-90)">
       <PencilArt pencil={pencil}/>
     </g>

@@ -22,7 +22,7 @@ pub view Controls() {
     } else if placing.held is some(pencil) {
       <Placing pencil={pencil}/>
     } else if aiming.draft is some(flick) {
-      <Sliders key={flick.pencil} flick={flick}/>
+      <FlickSliders key={flick.pencil} flick={flick}/>
     } else {
       <h2>"How to flick"</h2>
       <ol>
@@ -99,7 +99,7 @@ pub view PutDown() {
   </button>
 }
 
-view Sliders(flick: Flick) {
+view FlickSliders(flick: Flick) {
   live pencil = play.duel.pencils[flick.pencil]
   live limit = @pencil.strength_limit()
 
@@ -115,7 +115,7 @@ view Sliders(flick: Flick) {
       min="-100"
       max="100"
       amount={flick.spot}
-      reading={words.place(flick.spot)}
+      reading={words.spot(flick.spot)}
       on.slide={aiming.set_spot(value)}
     />
     <Slider

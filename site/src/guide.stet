@@ -107,25 +107,25 @@ view Arrow(flick: Flick) {
 // The tag sits beside the line of the flick, on the side that's nearer the middle of the desk.
 // There it's clear of the finger and the target. It moves further out to clear the dot or the
 // marker.
-fn tag_place(pencil: Pencil, flick: Flick, camera: Camera) -> Vector {
+fn tag_middle(pencil: Pencil, flick: Flick, camera: Camera) -> Vector {
   across = flick.direction().quarter_turned()
   inward = if across.dot(pencil.motion.center) > 0.0 { -across } else { across }
   marker = flick.point_on(pencil)
   reach = camera.on_desk(tag_size) / 2.0 + Vector { x: tag_clearance, y: tag_clearance }
   for distance in 42..=200 {
     beside = marker + inward * F64(distance) - flick.direction() * 30.0
-    place = camera.kept_in_view(beside, tag_size)
+    middle = camera.kept_in_view(beside, tag_size)
     is_clear = [pencil.motion.center, marker].all(
-      point => (point.x - place.x).abs() >= reach.x or (point.y - place.y).abs() >= reach.y
+      point => (point.x - middle.x).abs() >= reach.x or (point.y - middle.y).abs() >= reach.y
     )
-    if is_clear { return place }
+    if is_clear { return middle }
   }
 
   panic("there's no room for the price tag")
 }
 
 view PriceTag(pencil: Pencil, flick: Flick, camera: Camera) {
-  live offset = tag_place(pencil, flick, camera) - flick.point_on(pencil)
+  live offset = tag_middle(pencil, flick, camera) - flick.point_on(pencil)
 
   <g class="tag" transform="translate({@offset.x} {@offset.y}) rotate({-camera.degrees})">
     <rect

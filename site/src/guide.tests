@@ -12,7 +12,7 @@ test "the whole price tag is in the picture, for any flick from anywhere on the 
   degrees: u8,
   aimed: Flick,
 ) {
-  seen = on_screen(tag_place(lying(x, y, degrees), aimed, camera), camera)
+  seen = on_screen(tag_middle(lying(x, y, degrees), aimed, camera), camera)
   expect seen.x.abs() + tag_size.x / 2.0 < camera.width / 2.0
   expect seen.y.abs() + tag_size.y / 2.0 < camera.height / 2.0
 }
@@ -132,7 +132,7 @@ fn on_screen(point: Vector, camera: Camera) -> Vector {
 // The marker is the larger of the two, and reaches 4.6 mm. The tag's border adds 0.6.
 fn expect_clear_tag(pencil: Pencil, aimed: Flick, camera: Camera) {
   for point in [pencil.motion.center, aimed.point_on(pencil)] {
-    apart = on_screen(tag_place(pencil, aimed, camera) - point, camera)
+    apart = on_screen(tag_middle(pencil, aimed, camera) - point, camera)
     expect apart.x.abs() > 29.0 + 5.2 or apart.y.abs() > 10.0 + 5.2
   }
 }

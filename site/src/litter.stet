@@ -34,14 +34,14 @@ pub fn flash(knock: Knock) {
 
 pub view Shavings() {
   for i, shaving in @shavings key i {
-    place = shaving.from + shaving.scatter
-    if desk.margin(place) < 0.0 { continue }
+    point = shaving.from + shaving.scatter
+    if desk.margin(point) < 0.0 { continue }
     <g
       class="shaving"
       style.--from-x="{-shaving.scatter.x}px"
       style.--from-y="{-shaving.scatter.y}px"
     >
-      <g transform="translate({place.x} {place.y}) rotate({shaving.degrees})">
+      <g transform="translate({point.x} {point.y}) rotate({shaving.degrees})">
         <path class="wood" d="{frill}L2 4Q0 1-2 4z"/>
         <path class="frill" d={frill} stroke={paint(shaving.side)}/>
       </g>

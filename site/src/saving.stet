@@ -60,10 +60,11 @@ task catch_up {
     @is_away = true
     as_left = saved_text()
     await Window.wait_for(["pageshow"])
-    found = saved_text()
+    has_changed_since = saved_text() != as_left
 
-    // If there was no save all along, this page has the only copy of its duel.
-    if found != as_left or (found is not none and found != @last_known) { @is_behind = true }
+    // With no save, this page had the only copy of its duel, and so can't have been behind.
+    was_already_behind = as_left is not none and as_left != @last_known
+    if has_changed_since or was_already_behind { @is_behind = true }
     if @is_behind { Nav.reload() } else { @is_away = false }
   }
 }

@@ -25,8 +25,9 @@ spec fn flicked(duel: Duel, flick: Flick) -> Duel {
   after
 }
 
-pub fn place(spot: Spot) -> Text {
-  if spot == 0 { "the middle" } else if spot > 0 { "{spot}% to tip" } else { "{-spot}% to eraser" }
+pub fn spot(percent: Spot) -> Text {
+  if percent == 0 { return "the middle" }
+  if percent > 0 { "{percent}% to tip" } else { "{-percent}% to eraser" }
 }
 
 fn left_or_right(amount: Int) -> Str {

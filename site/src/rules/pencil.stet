@@ -24,7 +24,7 @@ pub table Grade | stamp: Str {
   hard          | "2H"
 }
 
-// A place along a pencil, from -100 at the eraser, through 0 at the balance point, to 100 at the
+// How far along a pencil, from -100 at the eraser, through 0 at the balance point, to 100 at the
 // tip.
 pub type Spot = Int where -100 <= it <= 100
 

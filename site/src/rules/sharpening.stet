@@ -52,14 +52,14 @@ pub proof fn softer_lead_is_never_cheaper(strength: Strength) {
   claim cost(:soft, strength) >= cost(:medium, strength) >= cost(:hard, strength)
 }
 
-pub proof fn harder_is_never_cheaper(grade: Grade, softer: Strength, harder: Strength) {
-  claim if softer <= harder { cost(grade, softer) <= cost(grade, harder) }
-  claim if free_strength <= softer and softer + 5 <= harder {
-    cost(grade, softer) < cost(grade, harder)
+pub proof fn stronger_flick_is_never_cheaper(grade: Grade, weaker: Strength, stronger: Strength) {
+  claim if weaker <= stronger { cost(grade, weaker) <= cost(grade, stronger) }
+  claim if free_strength <= weaker and weaker + 5 <= stronger {
+    cost(grade, weaker) < cost(grade, stronger)
   }
 }
 
-// The hardest flick that a pencil of this grade and length can pay for.
+// The strongest flick that a pencil of this grade and length can pay for.
 pub fn strength_limit(grade: Grade, length: Length) -> Strength {
   claim result >= free_strength
   claim every strength: Strength {

@@ -1,4 +1,4 @@
-// A place or a velocity on the desk, in millimeters, with y pointing down.
+// A point or a velocity on the desk, in millimeters, with y pointing down.
 pub data Vector { x: F64 = 0.0, y: F64 = 0.0 }
 pub Vector is vector
 
