@@ -41,9 +41,10 @@ claim never uses Duel.flick_at_flat_price except [Game.replay]
 // A person flicks only by letting go of a pull, or from the sliders' form.
 claim never uses Game.flick_by_hand except [aiming.let_go, Controls]
 
-// A person's pencil is placed only by the Put down button, and by the action that then pauses.
-claim never uses Game.place_by_hand except [PutDown]
+// A person's pencil is placed only by the action that then pauses, and only the Put down button
+// calls that action.
 claim never uses Game.place_by_hand except [placing.put_down]
+claim never uses placing.put_down except [PutDown]
 
 // The computer thinks only about the duel that's being played.
 claim never uses Game.new_search except [play.new_search]

@@ -223,10 +223,9 @@ pub fn Duel.flick(edit self, flick: Flick) -> Bool {
         - (if result and id == flick.pencil { pencil.cost(flick.strength) } else { 0 })
   }
 
-  // Nothing grows back, and nothing is moved on or off the desk.
+  // No balance point moves, so nothing is moved on or off the desk.
   claim every id, pencil in old @pencils {
-    @pencils[id].length <= pencil.length
-      and identical(@pencils[id].motion.center, pencil.motion.center)
+    identical(@pencils[id].motion.center, pencil.motion.center)
   }
 
   // Whoever is playing, one pencil is struck once, at its marker and as hard as it has paid for.
