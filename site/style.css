@@ -1,4 +1,5 @@
 @import "stet/look";
+@import "./layouts.css";
 
 @palette { color: #27356f; gray: warm }
 
@@ -20,20 +21,7 @@ body {
     #2d5553;
 }
 
-/* The desk is 200 pixels long in a picture of 240 by 170, or 234 tall if it's upright. The page
-   scrolls before it would give it less. */
 main {
-  --edge: 0.75rem;
-  --news-height: 3.5rem;
-  display: grid;
-  grid-template:
-    "news  masthead" auto
-    "stage notebook" minmax(170px, 1fr)
-    / minmax(240px, 1fr) minmax(0, 21rem);
-  gap: 0 var(--edge);
-  min-height: 100dvh;
-  padding: var(--edge) calc(var(--edge) + 0.5rem) var(--edge) 0.5rem;
-  overflow: clip;
   color: var(--ink);
   background: none;
 }
@@ -73,6 +61,8 @@ main.catching-up {
   [aria-pressed]:focus-visible { outline-color: CanvasText }
 }
 
+/* The title shrinks to fit beside the masthead's three buttons, which take 12.5rem on a
+   touch screen. That has nothing to do with --controls-height. */
 h1 {
   margin: 0 auto 0 0;
   color: var(--chalk);
@@ -127,48 +117,6 @@ dialog h2 { font-size: 1.7rem }
   stroke: var(--faint-ink);
   stroke-width: 0.5;
   stroke-dasharray: 2 1.5;
-}
-
-@media (width < 40rem), (height < 17rem) {
-  main { --edge: 0.25rem }
-}
-
-/* Here the news goes below the headline. */
-@media (35.5rem <= width < 40rem) and (orientation: landscape) {
-  main { --news-height: 4.375rem }
-  .news { text-align: center }
-}
-
-/* With no room beside the desk, the notebook goes below it. The desk leaves room for the sliders,
-   if it can. */
-@media (orientation: portrait), (width < 35.5rem) {
-  main {
-    --stage-height: clamp(170px, 100svh - 12.5rem, 71vw);
-    grid-template:
-      "masthead"
-      "news"
-      "stage" minmax(var(--stage-height), max-content)
-      "notebook"
-      / minmax(0, 1fr);
-    padding: 0.5rem 0;
-  }
-
-  .masthead { padding: 0 0.75rem }
-}
-
-@media (orientation: portrait) {
-  main { --stage-height: clamp(234px, 100svh - 12.5rem, 145vw) }
-}
-
-/* This keeps the whole desk on the first screen. */
-@media (width < 35.5rem) and (height < 22rem) {
-  main {
-    --news-height: 2.75rem;
-    padding-top: 0.125rem;
-  }
-
-  .masthead { --control-height: 2.25rem }
-  .masthead h1 { font-size: 1.1rem }
 }
 
 @media (prefers-reduced-motion: reduce) {

@@ -4,12 +4,13 @@ import ./rules/vector { Vector }
 
 const label_margin = 2.0
 
+// These sizes are in millimeters of desk, and layouts.css has figures that follow from them.
 pub table Camera | width: F64 | height: F64 | degrees: Int {
   wide           | 760.0      | 540.0       | 0
   upright        | 510.0      | 740.0       | -90
 }
 
-// style.css sets the picture's height by the same query.
+// layouts.css sets the picture's height by the same query.
 pub fn fitting_camera() -> Camera {
   if Window.matches_media("(orientation: portrait)") { :upright } else { :wide }
 }

@@ -19,10 +19,12 @@ h2 {
   scroll-margin-top: 3.5rem;
 }
 
-/* The lineup gives way to the words and buttons down to 160 pixels, and then the page scrolls. */
+/* The lineup gives way to the words and buttons down to its least height, and then the page
+   scrolls. */
 svg {
+  --room-around-lineup: 20rem;
   width: 100%;
-  max-height: max(162px, 100svh - 20rem);
+  max-height: max(var(--least-lineup-height), 100svh - var(--room-around-lineup));
 }
 
 text {
@@ -58,39 +60,6 @@ text {
 .row { justify-content: center }
 .absent { font: italic 1rem var(--font-heading) }
 .cheering { animation: hop 0.35s ease-out 10 alternate }
-
-@media (width < 35.5rem) {
-  .photo {
-    width: calc(100% - 1rem);
-    padding-inline: 1.75rem 0.75rem;
-  }
-}
-
-/* If there's little room beside the notebook, the card covers that too. */
-@media (orientation: landscape) and (width >= 35.5rem) and ((width <= 48rem) or (height <= 30rem)) {
-  .photo {
-    grid-column: 1 / -1;
-    place-self: stretch;
-    place-content: center;
-    width: auto;
-  }
-}
-
-/* On a phone that's on its side, the lineup is beside the rest. */
-@media (width >= 35.5rem) and (height <= 30rem) {
-  .photo {
-    display: grid;
-    grid-template-columns: minmax(244px, 1fr) minmax(13rem, 1fr);
-    padding-block: 0.6rem;
-  }
-
-  h2 { justify-self: center }
-
-  svg {
-    grid-area: 1 / 1 / 5;
-    max-height: max(162px, 100svh - 6.5rem);
-  }
-}
 
 @keyframes hop {
   to { translate: 0 -7px }

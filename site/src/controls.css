@@ -1,5 +1,5 @@
 /* The instructions and the sliders are the same height, so that nothing jumps as a drag begins. */
-.controls { min-height: 12.5rem }
+.controls { min-height: var(--controls-height) }
 .controls.over { min-height: 0 }
 
 ol {

@@ -3,7 +3,6 @@
   align-self: center;
   display: grid;
   gap: clamp(0.5rem, 1.6vh, 1.25rem);
-  max-height: calc(100dvh - var(--news-height) - 2 * var(--edge));
   overflow-y: auto;
   outline: none;
 }
@@ -83,13 +82,3 @@
 }
 
 .bell .spent { opacity: 0.15 }
-
-@media (orientation: portrait), (width < 35.5rem) {
-  .notebook {
-    grid-template-columns: repeat(auto-fit, minmax(min(16rem, 100%), 1fr));
-    max-height: none;
-    margin: 0 0.75rem;
-  }
-
-  .notebook :global(.controls) { grid-column: 1 / -1 }
-}
