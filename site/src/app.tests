@@ -1,5 +1,5 @@
 import test_tabs { css, open_tab, role, wait }
-import ./helpers { flick, placement_of, two_friends_placing }
+import ./helpers { flick, news, placement_of, start_duel, two_friends_placing, wait_for_rest }
 
 with test_tabs
 
@@ -8,6 +8,19 @@ test "the page opens on a desk with six pencils and its clutter" {
   expect tab.count(css("[data-piece]")) == 11
   expect placement_of(tab, "Red HB") == "translate(-180.0 0.0) rotate(-90.0)"
   expect placement_of(tab, "Blue 2B") == "translate(205.0 138.0) rotate(162.0)"
+}
+
+test "the README's first flick goes as it says" {
+  tab = open_tab("/")
+  start_duel(tab, "A friend", desk: "Maths", opening: "Usual places")
+  expect news(tab)[0] == "Red to flick"
+  tab.click("Red HB")
+  tab.type("Strength", "40")
+  expect tab.texts(css("#price")) == ["−4 mm"]
+  tab.click("Flick")
+  wait_for_rest(tab)
+  expect news(tab) == ["Blue to flick", "Red HB paid 4 mm."] and tab.count(css(".flash")) == 1
+  expect tab.is_visible("23 flicks until the bell")
 }
 
 test "the sound stays off after a reload" {
