@@ -34,7 +34,7 @@ pub type Game {
   pub readonly duel: Duel,
   // This only tells each duel from the one before it, while the page is open.
   pub readonly duel_number: Int = 1,
-  // The page opened with this duel because it found no save. Nobody chose it.
+  // Nobody chose this duel. The page opened with it for want of a save that it could use.
   is_first_visit: Bool = false,
   pub readonly places: List<Place> = [],
   pub readonly flicks: List<Flick> = [],
